@@ -1,0 +1,19 @@
+# Notes
+
+## Open questions
+- **What is the real record layout?** SPEC.md gives none, so README.md defines one. Only
+  src/records.stet knows its columns.
+- **Does "weekdays" include holidays?** Here it's every Monday to Friday, and "workdays" is Monday
+  to Friday without the supplied holidays. Notes are in English, like the one in SPEC.md.
+- **What if one issue both adds and cancels a day?** Any choice would depend on the order of the
+  files or be a guess, so the input is refused until a later issue settles that day.
+- **Does a reissued train record replace earlier amendments?** Here it does, since it speaks for
+  every day of its period, so an amendment with a lower issue number has no effect.
+
+## Rules that must always hold
+1. A note expands to exactly the days that it was made from.
+2. On each day, the highest issue that mentions the day decides whether the train runs.
+3. The order of the files and lines makes no difference, and nor does a record that arrives twice.
+4. No description that's considered is shorter than the note, and a tie always goes the same way.
+5. Input that's damaged or contradicts itself is refused, and nothing is printed for it. No
+   amendment is dropped for want of a train or a day to apply it to.
