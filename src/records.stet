@@ -1,0 +1,80 @@
+// The fixed-width lines that the program reads. A record looks like this:
+//
+//     T   9512      1 2025-05-05 2025-05-11 1111100
+import time { Date }
+import ./period { Period, max_days }
+
+pub table Kind | letter: u8 {
+  train        | 'T'
+  add          | 'A'
+  cancel       | 'C'
+}
+
+// `marks` has an item for each day of the period, which is true where the day string has a 1.
+pub data Record { kind: Kind, train: Int, issue: Int, period: Period, marks: List<Bool> }
+  where marks.size == period.size()
+
+pub type BadLine { pub message: Text }
+
+// Columns are counted from 1, as they are in README.md and in an editor.
+data Field { name: Str, column: Size, width: Size } where column >= 1
+
+const kind_field = Field { name: "the kind", column: 1, width: 1 }
+const train_field = Field { name: "the train number", column: 3, width: 6 }
+const issue_field = Field { name: "the issue number", column: 10, width: 6 }
+const first_field = Field { name: "the first day", column: 17, width: 10 }
+const last_field = Field { name: "the last day", column: 28, width: 10 }
+const day_string_offset = 38
+
+fn Field.problem(self, problem: Str) -> BadLine {
+  BadLine { message: "column {@column}: {@name} {problem}" }
+}
+
+// Every field is followed by a space, which shows that the line's columns haven't slipped.
+fn Field.read(self, line: [u8]) -> [u8] {
+  end = @column - 1 + @width
+  after = line.get(end) else fail BadLine { message: "the line is cut short" }
+  if after != ' ' {
+    fail BadLine { message: "column {end + 1}: expected a space after {@name}" }
+  }
+
+  line[@column - 1..end]
+}
+
+fn Field.number(self, line: [u8]) -> Int {
+  digits = @read(line).trim().parse_digits(10) else fail @problem("has to be digits")
+  Int(digits)
+}
+
+fn Field.date(self, line: [u8]) -> Date {
+  Date.parse(@read(line)) else fail @problem("has to be a date, as YYYY-MM-DD")
+}
+
+fn read_period(line: [u8], first: Field, last: Field) -> Period {
+  period.between(first.date(line), last.date(line))
+    else fail last.problem("has to end a period of 1 to {max_days} days")
+}
+
+fn read_marks(line: [u8], size: Size) -> List<Bool> {
+  digits = line[day_string_offset..].trim_end()
+  if digits.find_where(digit => digit is not '0' | '1') is some(at) {
+    fail BadLine { message: "column {day_string_offset + at + 1}: a day has to be 0 or 1" }
+  }
+
+  if digits.size != size {
+    found = digits.size.with_noun("day", "days")
+    fail BadLine { message: "the day string has {found}, but its period has {size}" }
+  }
+
+  digits.map(digit => digit == '1')
+}
+
+pub fn parse_record(line: [u8]) -> Record {
+  letter = kind_field.read(line)[0]
+  kind = Kind.all.first_where(each_kind => each_kind.letter == letter)
+    else fail kind_field.problem("has to be T, A or C")
+  train = train_field.number(line)
+  issue = issue_field.number(line)
+  dates = read_period(line, first_field, last_field)
+  Record { kind, train, issue, period: dates, marks: read_marks(line, dates.size()) }
+}
