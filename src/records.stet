@@ -10,8 +10,11 @@ pub table Kind | letter: u8 {
   cancel       | 'C'
 }
 
+// A train or issue number, which has six columns.
+pub type Number = Int where 0 <= it <= 999_999
+
 // `marks` has an item for each day of the period, which is true where the day string has a 1.
-pub data Record { kind: Kind, train: Int, issue: Int, period: Period, marks: List<Bool> }
+pub data Record { kind: Kind, train: Number, issue: Number, period: Period, marks: List<Bool> }
   where marks.size == period.size()
 
 pub type BadLine { pub message: Text }
@@ -41,9 +44,9 @@ fn Field.read(self, line: [u8]) -> [u8] {
   line[@column - 1..end]
 }
 
-fn Field.number(self, line: [u8]) -> Int {
+fn Field.number(self, line: [u8]) -> Number {
   digits = @read(line).trim().parse_digits(10) else fail @problem("has to be digits")
-  Int(digits)
+  Number(digits)
 }
 
 fn Field.date(self, line: [u8]) -> Date {
