@@ -1,6 +1,6 @@
 import random
 import ./helpers { dates, day, marks }
-import ./records { Kind }
+import ./records { Kind, day_string }
 
 // A record for train 1, whose period starts on this day of May 2025.
 fn may_record(kind: Kind, issue: Int, first_of_may: Int, digits: Str) -> Record {
@@ -17,7 +17,7 @@ fn may_record(kind: Kind, issue: Int, first_of_may: Int, digits: Str) -> Record 
 // Each train's day string, or else the message.
 fn outcome(input: [Record]) -> Text {
   trains = apply(input) catch e { return "{e}" }
-  trains.map(train => train.runs.map(runs => if runs { "1" } else { "0" }).join("")).join(" ")
+  trains.map(train => day_string(train.runs)).join(" ")
 }
 
 test "an amendment changes only the days that it marks" {
@@ -80,7 +80,7 @@ type Few = Int where 1 <= it <= 3
 data Sketch { kind: Kind, train: Few, issue: Few, first: Few, marked: [Bool; 2] }
 
 fn Sketch.record(self) -> Record {
-  digits = @marked.map(is_marked => if is_marked { "1" } else { "0" }).join("")
+  digits = day_string(@marked)
   Record { ..may_record(@kind, @issue, @first, digits), train: @train }
 }
 

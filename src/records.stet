@@ -81,3 +81,16 @@ pub fn parse_record(line: [u8]) -> Record {
   dates = read_period(line, first_field, last_field)
   Record { kind, train, issue, period: dates, marks: read_marks(line, dates.size()) }
 }
+
+pub fn is_blank_or_comment(line: [u8]) -> Bool { line.trim().is_empty() or line.starts_with("#") }
+
+pub fn day_string(runs: [Bool]) -> Text {
+  runs.map(is_running => if is_running { "1" } else { "0" }).join("")
+}
+
+// A line of output, which ends with a train's day string or its note.
+pub fn listing_line(train: Int, dates: Period, days: Str) -> Text {
+  first = Date.from_day_number(dates.first)
+  last = Date.from_day_number(dates.last)
+  "{"{train}".pad_start(train_field.width)} {first} {last} {days}\n"
+}

@@ -1,0 +1,67 @@
+// These tests run the real main on a simulated machine.
+import server/scenarios { CommandResult, run_command, write_file }
+
+const trains = """
+  # Two weeks in May
+  T   9512      1 2025-05-05 2025-05-18 11111001111100
+
+  T     77      1 2025-05-05 2025-05-18 00000110000011
+  """
+const second_issue = "C   9512      2 2025-05-08 2025-05-09 11\n"
+const third_issue = "A   9512      3 2025-05-08 2025-05-08 1\n"
+
+const amended_days = """
+      77 2025-05-05 2025-05-18 00000110000011
+    9512 2025-05-05 2025-05-18 11110001111100
+
+  """
+
+fn with_tool(scene: fn()) {
+  files = [("trains", trains), ("second", second_issue), ("third", third_issue)]
+  scenarios.run(
+    main,
+    autostart: false,
+    files: files.map(((name, text)) => (name, text.bytes)),
+    scene,
+  )
+}
+
+fn refusal(exit_code: u8, message: Str) -> CommandResult {
+  CommandResult { exit_code, stderr: "daynotes: {message}\n" }
+}
+
+test "days applies amendments, whatever order the files are in" with scenarios {
+  with_tool(() => {
+    for files in ["trains second third", "third second trains", "second third trains second"] {
+      expect run_command("days {files}") == CommandResult { stdout: amended_days }
+    }
+  })
+}
+
+test "standard input is read for a dash, or if there are no files" with scenarios {
+  with_tool(() => {
+    expect run_command("days trains - second", input: third_issue).stdout == amended_days
+    expect run_command("days", input: third_issue + second_issue + trains).stdout == amended_days
+    expect run_command("days") == CommandResult {}
+  })
+}
+
+test "a file from Windows is read" with scenarios {
+  with_tool(() => {
+    write_file("windows", "\u{feff}" + trains.replace("\n", "\r\n"))
+    expect run_command("days windows second third").stdout == amended_days
+  })
+}
+
+test "bad input is named, and nothing else is printed" with scenarios {
+  with_tool(() => {
+    write_file("bad", "# A comment counts as a line\nC   9512      2 2025-05-08 2025-05-09 1\n")
+    expect run_command("days trains bad")
+      == refusal(1, "bad:2: the day string has 1 day, but its period has 2")
+    expect run_command("days", input: "T") == refusal(1, "standard input:1: the line is cut short")
+    expect run_command("days second")
+      == refusal(1, "train 9512: 2025-05-08 is amended, but no train record covers it")
+    expect run_command("days trains missing") == refusal(2, "missing: no such file or folder")
+    expect run_command("").exit_code == 2
+  })
+}
