@@ -27,6 +27,29 @@ TrainError is Shown {
   }
 }
 
+spec fn has_digit(record: Record, day: Int, is_one: Bool) -> Bool {
+  record.period.first <= day <= record.period.last
+    and record.marks[day - record.period.first] == is_one
+}
+
+spec fn says(record: Record, day: Int, runs: Bool) -> Bool {
+  if record.kind == :train { return has_digit(record, day, runs) }
+  has_digit(record, day, true) and runs == (record.kind == :add)
+}
+
+// One of the records says so, and all that say otherwise have lower issue numbers.
+spec fn prevails(history: [Record], day: Int, runs: Bool) -> Bool {
+  any record in history {
+    says(record, day, runs) and every other in history {
+      if says(other, day, not runs) { other.issue < record.issue }
+    }
+  }
+}
+
+spec fn follows_issues(history: [Record], dates: Period, runs: [Bool]) -> Bool {
+  every at in 0..runs.size { prevails(history, dates.first + at, runs[at]) }
+}
+
 // Whether the record has the train run on this day, or none if it doesn't mention the day.
 fn ruling(record: Record, day: Int) -> Bool? {
   if not record.period.has(day) { return none }
@@ -38,11 +61,24 @@ fn ruling(record: Record, day: Int) -> Bool? {
   }
 }
 
+spec fn is_last_to_say(history: [Record], day: Int, runs: Bool, issue: Int) -> Bool {
+  (issue == -1 or any record in history { says(record, day, runs) and record.issue == issue })
+    and every record in history {
+      if says(record, day, runs) { record.issue <= issue }
+    }
+}
+
 // Whether a train with these records runs on this day. It's none if the highest issue that mentions
 // the day contradicts itself, or if there's no such issue.
 fn decide(history: [Record], day: Int) -> Bool? {
+  claim (result == true) == prevails(history, day, true)
+  claim (result == false) == prevails(history, day, false)
+
   var last_for = -1, last_against = -1
-  for record in history {
+  for at, record in history {
+    invariant is_last_to_say(history[..at], day, true, last_for)
+    invariant is_last_to_say(history[..at], day, false, last_against)
+
     runs = ruling(record, day) else continue
     if runs {
       last_for = max(last_for, record.issue)
@@ -54,7 +90,17 @@ fn decide(history: [Record], day: Int) -> Bool? {
   if last_for == last_against { none } else { last_for > last_against }
 }
 
+pub proof fn order_and_repeats_are_ignored(a: [Record], b: [Record], day: Int) {
+  require every record in a { b.has(record) }
+  require every record in b { a.has(record) }
+  claim decide(a, day) == decide(b, day)
+}
+
 fn running_days(history: [Record], dates: Period) -> List<Bool> {
+  claim if succeeds {
+    result.size == dates.size() and follows_issues(history, dates, result)
+  }
+
   var runs = List<Bool>()
   for day in dates.first..=dates.last {
     runs.push(decide(history, day) else fail Conflict.disputed_day(day))
@@ -86,8 +132,33 @@ fn first_stray_day(record: Record, years: [Period]) -> DayNumber? {
   none
 }
 
+// Every day that the record mentions is in the period of a train that has its number.
+spec fn is_covered(record: Record, trains: [Train]) -> Bool {
+  every day in record.period.first..=record.period.last {
+    if says(record, day, true) or says(record, day, false) {
+      any train in trains { train.number == record.train and train.period.has(day) }
+    }
+  }
+}
+
+proof fn stays_covered(record: Record, a: [Train], b: [Train]) {
+  claim if is_covered(record, a) or is_covered(record, b) { is_covered(record, a + b) }
+}
+
 // `history` is all the records that have this train number.
 fn amend_train(number: Int, history: [Record]) -> List<Train> {
+  claim if succeeds {
+    every train in result {
+      train.number == number and follows_issues(history, train.period, train.runs)
+    }
+  }
+
+  claim if succeeds {
+    every record in history {
+      if record.train == number { is_covered(record, result) }
+    }
+  }
+
   years = timetable_years(history)
   if history.filter_map(record => first_stray_day(record, years)).min() is some(day) {
     fail Conflict.no_train_record(day)
@@ -98,13 +169,47 @@ fn amend_train(number: Int, history: [Record]) -> List<Train> {
 
 // Returns the trains in order of their numbers, and then of their periods.
 pub fn apply(all_records: [Record]) -> List<Train> {
+  claim if succeeds {
+    every train in result {
+      follows_issues(
+        all_records.filter(record => record.train == train.number),
+        train.period,
+        train.runs,
+      )
+    }
+  }
+
+  // No record is dropped for want of a train or a day to apply it to.
+  claim if succeeds {
+    every record in all_records { is_covered(record, result) }
+  }
+
   histories = all_records.group_by(record => record.train)
   var trains = List<Train>()
-  for number in histories.keys().sorted() {
+  numbers = histories.keys().sorted()
+  for at, number in numbers {
+    invariant every record in all_records {
+      if numbers[..at].has(record.train) { is_covered(record, trains) }
+    }
+
     history = histories.get(number) else panic("every key has a value")
-    trains.append(amend_train(number, history) catch conflict {
+    amended = amend_train(number, history) catch conflict {
       fail TrainError { train: number, conflict }
-    })
+    }
+
+    prove every record in all_records {
+      if record.train == number { history.has(record) }
+    }
+
+    prove every record in all_records {
+      if is_covered(record, trains) or is_covered(record, amended) {
+        is_covered(record, trains + amended)
+      }
+    } by {
+      stays_covered(record, trains, amended)
+    }
+
+    trains.append(amended)
   }
 
   trains
