@@ -1,0 +1,62 @@
+// The days of one period: their weekdays, their holidays, and how a note spells them.
+// A day is identified by its position in the period, as it is in a day string.
+import time { Date, DayNumber, month_names }
+import ./period { Period }
+
+pub type Weekday = Int where 0 <= it < 7  // Monday is 0.
+
+pub data Day {
+  date: Date,
+  weekday: Weekday,
+  is_holiday: Bool,
+  needs_year: Bool,  // A period of 53 weeks has some December dates twice.
+  full_name: Text,   // "May 9" or "December 12 2024"
+  short_name: Text,  // "9"
+}
+
+pub type Calendar { pub readonly period: Period, pub readonly days: List<Day> }
+  where days.size == period.size()
+
+fn occurs_twice(date: Date, dates: Period) -> Bool {
+  [date.year - 1, date.year + 1].any(year => {
+    Date.of(year, date.month, date.day) is some(twin) and dates.has(twin.day_number())
+  })
+}
+
+fn day_in(dates: Period, number: DayNumber, holidays: Set<DayNumber>) -> Day {
+  date = Date.from_day_number(number)
+  needs_year = occurs_twice(date, dates)
+  name = "{month_names[date.month - 1]} {date.day}"
+  Day {
+    date,
+    weekday: date.weekday() - 1,
+    is_holiday: holidays.has(number),
+    needs_year,
+    full_name: if needs_year { "{name} {date.year}" } else { name },
+    short_name: "{date.day}",
+  }
+}
+
+pub fn Calendar.new(dates: Period, holidays: Set<DayNumber>) -> Calendar {
+  days = List.filled_by(dates.size(), at => day_in(dates, dates.first + at, holidays))
+  Calendar { period: dates, days }
+}
+
+pub fn Calendar.size(self) -> Size { @days.size }
+
+pub fn Calendar.has_holidays(self) -> Bool { @days.any(day => day.is_holiday) }
+
+fn can_share_month(a: Day, b: Day) -> Bool {
+  a.date.month == b.date.month
+    and a.date.year == b.date.year
+    and not a.needs_year
+    and not b.needs_year
+}
+
+// `previous` is the date that's written just before this one, if they're in one list or range.
+// The month isn't repeated, as in "May 1, 8".
+pub fn Calendar.spell(self, at: Size, previous: Size? = none) -> Str {
+  day = @days[at]
+  if previous is some(before) and can_share_month(@days[before], day) { return day.short_name }
+  day.full_name
+}
