@@ -1,0 +1,119 @@
+// Reads a note back into running days.
+import time { month_names }
+import ./calendar { Calendar }
+import ./clause { Clause, Span, no_running_days }
+import ./pattern { no_days }
+import ./records { BadLine }
+
+fn problem(text: Str, complaint: Str) -> BadLine { BadLine { message: "\"{text}\" {complaint}" } }
+
+// A date as it's written, with a year only if it has to match.
+data WrittenDate { month: Int, day: Int, year: Int? }
+
+fn parse_number(word: Str) -> Int? { Int.of(try word.parse_digits(10)) }
+
+fn parse_month(word: Str) -> Int? { (try month_names.find(word)) + 1 }
+
+// A bare day is in the month of the date before it.
+fn parse_written_date(text: Str, year: Calendar, previous: Size?) -> WrittenDate? {
+  match text.split_text(" ") {
+    [day] => {
+      before = year.days[try previous].date
+      WrittenDate { month: before.month, day: try parse_number(day), year: before.year }
+    }
+    [month, day] => WrittenDate {
+      month: try parse_month(month),
+      day: try parse_number(day),
+      year: none,
+    }
+    [month, day, number] => WrittenDate {
+      month: try parse_month(month),
+      day: try parse_number(day),
+      year: try parse_number(number),
+    }
+    else => none
+  }
+}
+
+fn read_date(text: Str, year: Calendar, previous: Size? = none) -> Size {
+  written = parse_written_date(text, year, previous) else fail problem(text, "isn't a date")
+  at = year.days.find_where(day => {
+    day.date.day == written.day
+      and day.date.month == written.month
+      and (written.year is none or written.year == day.date.year)
+  }) else fail problem(text, "isn't a day from {year.period}")
+
+  if written.year is none and year.days[at].needs_year {
+    fail problem(text, "occurs twice in the period, so it needs a year")
+  }
+
+  at
+}
+
+// Reads "May 1" or "May 1 to 8".
+fn read_span(text: Str, year: Calendar, previous: Size? = none) -> Span {
+  (first_text, last_text) = text.cut_text(" to ")
+  first = read_date(first_text, year, previous)
+  last = if last_text is some(date) { read_date(date, year, first) } else { first }
+  if last < first { fail problem(text, "ends before it starts") }
+  Span { first, last }
+}
+
+fn read_list(text: Str?, year: Calendar) -> List<Span> {
+  list = text else return []
+  var spans = List<Span>()
+  for entry in list.split_text(", ") { spans.push(read_span(entry, year, spans.last()?.last)) }
+
+  spans
+}
+
+// Splits "weekdays until June 30" into the pattern's name and the days that it applies to.
+fn read_heading(text: Str, year: Calendar) -> (Str, Span) {
+  end = year.size() - 1
+  if text.cut_text(" from ") is (name, some(dates)) {
+    span = read_span(dates, year)
+    return (name, if dates.contains(" to ") { span } else { Span { first: span.first, last: end } })
+  }
+
+  (name, until) = text.cut_text(" until ")
+  (name, Span { first: 0, last: if until is some(date) { read_date(date, year) } else { end } })
+}
+
+fn read_clause(text: Str, year: Calendar) -> Clause {
+  if parse_month(text.cut(' ').0) is not none {
+    return Clause {
+      pattern: no_days,
+      span: Span { first: 0, last: year.size() - 1 },
+      also: read_list(text, year),
+    }
+  }
+
+  (before_also, also) = text.cut_text(", also ")
+  (heading, except) = before_also.cut_text(", except ")
+  (name, span) = read_heading(heading, year)
+  weekly = pattern.parse(name) else fail problem(name, "isn't a pattern of days")
+  if weekly.holidays != :ignored and not year.has_holidays() {
+    fail problem(name, "needs --holidays, with the holidays from {year.period}")
+  }
+
+  Clause { pattern: weekly, span, except: read_list(except, year), also: read_list(also, year) }
+}
+
+// Returns an item for each day of the period, which is true if the note has the train run.
+pub fn expand(note: Str, year: Calendar) -> List<Bool> {
+  if note == no_running_days { return List.filled(year.size(), false) }
+  clauses = note.split_text("; ").map(text => read_clause(text, year))
+  var runs = List<Bool>()
+  for at in 0..year.size() {
+    is_running = clauses.any(part => part.covers(year, at))
+
+    // Whoever wrote such a note meant its exception to reach beyond its own clause.
+    if is_running and clauses.any(part => part.excepts(at) and not part.covers(year, at)) {
+      fail problem(year.spell(at), "is an exception in one clause, but runs in another")
+    }
+
+    runs.push(is_running)
+  }
+
+  runs
+}

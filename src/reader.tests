@@ -1,0 +1,52 @@
+import ./helpers { dates, day }
+import ./records { day_string }
+
+fn days_or_problem(note: Str, year: Calendar) -> Text {
+  day_string(expand(note, year) catch e { return e.message })
+}
+
+// Monday April 28 to Sunday May 11, with holidays on both Thursdays.
+fn in_fortnight(note: Str) -> Text {
+  holidays = Set.of([day("2025-05-01"), day("2025-05-08")])
+  days_or_problem(note, Calendar(dates("2025-04-28", "2025-05-11"), holidays))
+}
+
+test in_fortnight {
+  "never"                                   => "00000000000000"
+  "workdays"                                => "11101001110100"
+  "weekdays until May 6"                    => "11111001100000"
+  "weekdays from May 2"                     => "00001001111100"
+  "daily from May 2 to 6"                   => "00001111100000"
+  "daily, except April 29 to May 2, 9, 11"  => "10000111111010"
+  "weekends, except May 4, also May 6 to 8" => "00000100111011"
+  "daily, except May 1 to 7, also May 4"    => "11100010001111"
+  "April 28, 30, May 9 to 11"               => "10100000000111"
+  "weekdays until May 2; May 6; weekends from May 10" => "11111000100011"
+  "May 1 2025"                              => "00010000000000"
+}
+
+test "a note that can't be understood is refused" {
+  expect in_fortnight("") == `"" isn't a pattern of days`
+  expect in_fortnight("often until May 2") == `"often" isn't a pattern of days`
+  expect in_fortnight("daily, except 9") == `"9" isn't a date`
+  expect in_fortnight("May 99999999999999999999") == `"May 99999999999999999999" isn't a date`
+  expect in_fortnight("April 31") == `"April 31" isn't a day from 2025-04-28 to 2025-05-11`
+  expect in_fortnight("May 1 2024") == `"May 1 2024" isn't a day from 2025-04-28 to 2025-05-11`
+  expect in_fortnight("daily from May 6 to 2") == `"May 6 to 2" ends before it starts`
+  expect in_fortnight("weekdays until May 2; weekends from May 3, except April 30")
+    == `"April 30" is an exception in one clause, but runs in another`
+}
+
+test "a note about holidays is refused if the period has none" {
+  week = Calendar(dates("2025-05-05", "2025-05-11"), Set.of([day("2024-05-08")]))
+  expect days_or_problem("workdays", week)
+    == `"workdays" needs --holidays, with the holidays from 2025-05-05 to 2025-05-11`
+}
+
+test "a date that occurs twice needs its year" {
+  year = Calendar(dates("2023-12-10", "2024-12-14"), Set())
+  expect days_or_problem("December 12", year)
+    == `"December 12" occurs twice in the period, so it needs a year`
+  expect days_or_problem("December 11 2023", year) == "01" + "0".repeat(369)
+  expect days_or_problem("December 9, 13 to 14", year) == "0".repeat(365) + "100011"
+}
