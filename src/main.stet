@@ -2,19 +2,29 @@
 import cli
 import io
 import system
+import time { DayNumber }
 import ./amendments { Train, TrainError }
+import ./calendar { Calendar }
+import ./reader
 import ./records { BadLine, Record }
 
 // Applies amendments to train records, and describes each train's running days in a short note.
 type Command =
-  | days(RecordFiles)  // print each train's day string, after its amendments
+  | days(RecordFiles)      // print each train's day string, after its amendments
+  | expand(ExpandOptions)  // turn a list of notes back into day strings
 
 data RecordFiles {
   // train records and amendments, in any order (default: standard input)
   files: List<cli.FileOrDash>,
 }
 
+data ExpandOptions {
+  holidays: cli.File?,          // the holidays that the notes were made with
+  files: List<cli.FileOrDash>,  // lists of notes (default: standard input)
+}
+
 Command is cli.Cli
+ExpandOptions is cli.Cli { holidays as "--holidays FILE", files as "FILE" }
 RecordFiles is cli.Cli { files as "FILE" }
 
 // A BadLine, with the place where it was found.
@@ -44,6 +54,26 @@ fn read_trains(files: [cli.FileOrDash]) -> List<Train> {
   amendments.apply(input)
 }
 
+fn read_holidays(file: cli.File?) -> Set<DayNumber> {
+  var holidays = Set<DayNumber>()
+  if file is some(named) {
+    read_file(named.path(), line => { holidays.add(records.parse_holiday(line)) })
+  }
+
+  holidays
+}
+
+fn expand_notes(files: [cli.FileOrDash], holidays: Set<DayNumber>) -> List<Train> {
+  var trains = List<Train>()
+  read_files(files, line => {
+    listed = records.parse_listed_note(line)
+    runs = reader.expand(listed.note, Calendar(listed.period, holidays))
+    trains.push(Train { number: listed.train, period: listed.period, runs })
+  })
+
+  trains
+}
+
 fn list_days(trains: [Train]) -> Text {
   trains
     .map(train => records.listing_line(train.number, train.period, records.day_string(train.runs)))
@@ -54,6 +84,7 @@ fn list_days(trains: [Train]) -> Text {
 fn run(command: Command) -> Text {
   match command {
     :days(input) => list_days(read_trains(input.files))
+    :expand(input) => list_days(expand_notes(input.files, read_holidays(input.holidays)))
   }
 }
 

@@ -9,6 +9,7 @@ const trains = """
   """
 const second_issue = "C   9512      2 2025-05-08 2025-05-09 11\n"
 const third_issue = "A   9512      3 2025-05-08 2025-05-08 1\n"
+const holidays = "# Czech Republic\n2025-05-01\n2025-05-08\tDen vítězství\n"
 
 const amended_days = """
       77 2025-05-05 2025-05-18 00000110000011
@@ -17,7 +18,12 @@ const amended_days = """
   """
 
 fn with_tool(scene: fn()) {
-  files = [("trains", trains), ("second", second_issue), ("third", third_issue)]
+  files = [
+    ("trains", trains),
+    ("second", second_issue),
+    ("third", third_issue),
+    ("holidays", holidays),
+  ]
   scenarios.run(
     main,
     autostart: false,
@@ -63,5 +69,31 @@ test "bad input is named, and nothing else is printed" with scenarios {
       == refusal(1, "train 9512: 2025-05-08 is amended, but no train record covers it")
     expect run_command("days trains missing") == refusal(2, "missing: no such file or folder")
     expect run_command("").exit_code == 2
+  })
+}
+
+test "expand turns notes into day strings" with scenarios {
+  with_tool(() => {
+    write_file(
+      "notes",
+      "    77 2025-05-05 2025-05-18 weekends\n  9512 2025-05-05 2025-05-18 weekdays, except May 9  \n",
+    )
+    expect run_command("expand notes") == CommandResult { stdout: amended_days }
+    expect run_command("expand --holidays holidays", input: "     1 2025-05-05 2025-05-11 workdays")
+      == CommandResult { stdout: "     1 2025-05-05 2025-05-11 1110100\n" }
+  })
+}
+
+test "expand names a bad note or holiday" with scenarios {
+  with_tool(() => {
+    write_file("notes", "     1 2025-05-05 2025-05-11 daily\n     2 2025-05-05 2025-05-11 May 12\n")
+    expect run_command("expand notes")
+      == refusal(1, `notes:2: "May 12" isn't a day from 2025-05-05 to 2025-05-11`)
+    expect run_command("expand --holidays second notes")
+      == refusal(1, "second:1: a holiday has to begin with a date, as YYYY-MM-DD")
+    expect run_command("expand second")
+      == refusal(1, "second:1: column 7: expected a space after the train number")
+    expect run_command("expand --holidays missing notes")
+      == refusal(2, "missing: no such file or folder")
   })
 }

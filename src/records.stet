@@ -1,7 +1,11 @@
 // The fixed-width lines that the program reads. A record looks like this:
 //
 //     T   9512      1 2025-05-05 2025-05-11 1111100
-import time { Date }
+//
+// A listing, which is what the program prints, has no kind or issue:
+//
+//       9512 2025-05-05 2025-05-11 weekdays
+import time { Date, DayNumber }
 import ./period { Period, max_days }
 
 pub table Kind | letter: u8 {
@@ -17,6 +21,8 @@ pub type Number = Int where 0 <= it <= 999_999
 pub data Record { kind: Kind, train: Number, issue: Number, period: Period, marks: List<Bool> }
   where marks.size == period.size()
 
+pub data ListedNote { train: Number, period: Period, note: Str }
+
 pub type BadLine { pub message: Text }
 
 // Columns are counted from 1, as they are in README.md and in an editor.
@@ -28,6 +34,11 @@ const issue_field = Field { name: "the issue number", column: 10, width: 6 }
 const first_field = Field { name: "the first day", column: 17, width: 10 }
 const last_field = Field { name: "the last day", column: 28, width: 10 }
 const day_string_offset = 38
+
+const listed_train_field = Field { ..train_field, column: 1 }
+const listed_first_field = Field { ..first_field, column: 8 }
+const listed_last_field = Field { ..last_field, column: 19 }
+const note_offset = 29
 
 fn Field.problem(self, problem: Str) -> BadLine {
   BadLine { message: "column {@column}: {@name} {problem}" }
@@ -82,6 +93,20 @@ pub fn parse_record(line: [u8]) -> Record {
   Record { kind, train, issue, period: dates, marks: read_marks(line, dates.size()) }
 }
 
+pub fn parse_listed_note(line: [u8]) -> ListedNote {
+  train = listed_train_field.number(line)
+  dates = read_period(line, listed_first_field, listed_last_field)
+  note = line[note_offset..].trim().utf8() else fail BadLine { message: "the note isn't UTF-8" }
+  ListedNote { train, period: dates, note }
+}
+
+// The date may be followed by the holiday's name, in any encoding.
+pub fn parse_holiday(line: [u8]) -> DayNumber {
+  date = Date.parse(line.words().first() else "")
+    else fail BadLine { message: "a holiday has to begin with a date, as YYYY-MM-DD" }
+  date.day_number()
+}
+
 pub fn is_blank_or_comment(line: [u8]) -> Bool { line.trim().is_empty() or line.starts_with("#") }
 
 pub fn day_string(runs: [Bool]) -> Text {
@@ -92,5 +117,5 @@ pub fn day_string(runs: [Bool]) -> Text {
 pub fn listing_line(train: Int, dates: Period, days: Str) -> Text {
   first = Date.from_day_number(dates.first)
   last = Date.from_day_number(dates.last)
-  "{"{train}".pad_start(train_field.width)} {first} {last} {days}\n"
+  "{"{train}".pad_start(listed_train_field.width)} {first} {last} {days}\n"
 }
