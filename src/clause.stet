@@ -1,6 +1,6 @@
 // A note is a list of clauses, and a train runs on each day that one of them covers.
 import ./calendar { Calendar }
-import ./pattern { Pattern }
+import ./pattern { Pattern, no_days }
 
 // Days in a row, as positions in the period. Both ends are included.
 pub data Span { first: Size, last: Size } where first <= last
@@ -11,11 +11,89 @@ pub fn Span.has(self, at: Int) -> Bool { @first <= at <= @last }
 // pattern `no_days`, and its dates are in `also`.
 pub data Clause { pattern: Pattern, span: Span, except: List<Span> = [], also: List<Span> = [] }
 
+// The words of a note, apart from its patterns and dates.
 pub const no_running_days = "never"
+pub const clause_separator = "; "
+pub const list_separator = ", "
+pub const except_label = ", except "
+pub const also_label = ", also "
+pub const from_word = " from "
+pub const to_word = " to "
+pub const until_word = " until "
 
 pub fn Clause.excepts(self, at: Int) -> Bool { @except.any(span => span.has(at)) }
 
 pub fn Clause.covers(self, year: Calendar, at: Size) -> Bool {
   if @also.any(span => span.has(at)) { return true }
   @span.has(at) and @pattern.matches(year.days[at]) and not @excepts(at)
+}
+
+// A streak is days in a row on which a train always runs, or never does. If a pattern is wrong on
+// more than this many days of one streak, a single range corrects them all.
+pub const max_single_dates = 2
+
+// The streak that starts the span.
+fn first_streak(runs: [Bool], span: Span) -> Span {
+  var last = span.first
+  while last < span.last and runs[last + 1] == runs[span.first] { last += 1 }
+  Span { first: span.first, last }
+}
+
+// The dates or the range that a note has to list, to correct the pattern in this streak.
+fn corrections(year: Calendar, pattern: Pattern, streak: Span, is_running: Bool) -> List<Span> {
+  var wrong_days = List<Span>()
+  for at in streak.first..streak.last + 1 {
+    if pattern.matches(year.days[at]) != is_running {
+      wrong_days.push(Span { first: at, last: at })
+    }
+  }
+
+  if wrong_days.size <= max_single_dates { return wrong_days }
+  [Span { first: wrong_days[0].first, last: wrong_days[wrong_days.size - 1].last }]
+}
+
+// Returns the clause with this pattern that covers exactly the running days in the span.
+pub fn fit(year: Calendar, runs: [Bool], pattern: Pattern, span: Span) -> Clause {
+  require runs.size == year.size(), span.last < runs.size
+
+  var except = List<Span>(), also = List<Span>(), next = span.first
+  while next <= span.last {
+    streak = first_streak(runs, Span { first: next, last: span.last })
+    entries = corrections(year, pattern, streak, runs[next])
+    if runs[next] { also.append(entries) } else { except.append(entries) }
+    next = streak.last + 1
+  }
+
+  Clause { pattern, span, except, also }
+}
+
+fn list_text(spans: [Span], year: Calendar) -> Text {
+  var text = "", previous: Size? = none
+  for span in spans {
+    if previous is not none { text.add(list_separator) }
+    text.add(year.spell(span.first, previous))
+    if span.last > span.first { text.add("{to_word}{year.spell(span.last, span.first)}") }
+    previous = span.last
+  }
+
+  text
+}
+
+// An end of the span is left out if it's an end of the period.
+fn bounds_text(span: Span, year: Calendar) -> Text {
+  match (span.first > 0, span.last < year.size() - 1) {
+    (false, false) => ""
+    (false, true) => "{until_word}{year.spell(span.last)}"
+    (true, false) => "{from_word}{year.spell(span.first)}"
+    (true, true) =>
+      "{from_word}{year.spell(span.first)}{to_word}{year.spell(span.last, span.first)}"
+  }
+}
+
+pub fn Clause.text(self, year: Calendar) -> Text {
+  if @pattern == no_days { return list_text(@also, year) }
+  var text = @pattern.name() + bounds_text(@span, year)
+  if not @except.is_empty() { text.add(except_label + list_text(@except, year)) }
+  if not @also.is_empty() { text.add(also_label + list_text(@also, year)) }
+  text
 }

@@ -1,7 +1,7 @@
 // Reads a note back into running days.
 import time { month_names }
 import ./calendar { Calendar }
-import ./clause { Clause, Span, no_running_days }
+import ./clause { Clause, Span }
 import ./pattern { no_days }
 import ./records { BadLine }
 
@@ -52,7 +52,7 @@ fn read_date(text: Str, year: Calendar, previous: Size? = none) -> Size {
 
 // Reads "May 1" or "May 1 to 8".
 fn read_span(text: Str, year: Calendar, previous: Size? = none) -> Span {
-  (first_text, last_text) = text.cut_text(" to ")
+  (first_text, last_text) = text.cut_text(clause.to_word)
   first = read_date(first_text, year, previous)
   last = if last_text is some(date) { read_date(date, year, first) } else { first }
   if last < first { fail problem(text, "ends before it starts") }
@@ -62,7 +62,9 @@ fn read_span(text: Str, year: Calendar, previous: Size? = none) -> Span {
 fn read_list(text: Str?, year: Calendar) -> List<Span> {
   list = text else return []
   var spans = List<Span>()
-  for entry in list.split_text(", ") { spans.push(read_span(entry, year, spans.last()?.last)) }
+  for entry in list.split_text(clause.list_separator) {
+    spans.push(read_span(entry, year, spans.last()?.last))
+  }
 
   spans
 }
@@ -70,12 +72,15 @@ fn read_list(text: Str?, year: Calendar) -> List<Span> {
 // Splits "weekdays until June 30" into the pattern's name and the days that it applies to.
 fn read_heading(text: Str, year: Calendar) -> (Str, Span) {
   end = year.size() - 1
-  if text.cut_text(" from ") is (name, some(dates)) {
+  if text.cut_text(clause.from_word) is (name, some(dates)) {
     span = read_span(dates, year)
-    return (name, if dates.contains(" to ") { span } else { Span { first: span.first, last: end } })
+    return (
+      name,
+      if dates.contains(clause.to_word) { span } else { Span { first: span.first, last: end } },
+    )
   }
 
-  (name, until) = text.cut_text(" until ")
+  (name, until) = text.cut_text(clause.until_word)
   (name, Span { first: 0, last: if until is some(date) { read_date(date, year) } else { end } })
 }
 
@@ -88,8 +93,8 @@ fn read_clause(text: Str, year: Calendar) -> Clause {
     }
   }
 
-  (before_also, also) = text.cut_text(", also ")
-  (heading, except) = before_also.cut_text(", except ")
+  (before_also, also) = text.cut_text(clause.also_label)
+  (heading, except) = before_also.cut_text(clause.except_label)
   (name, span) = read_heading(heading, year)
   weekly = pattern.parse(name) else fail problem(name, "isn't a pattern of days")
   if weekly.holidays != :ignored and not year.has_holidays() {
@@ -101,8 +106,8 @@ fn read_clause(text: Str, year: Calendar) -> Clause {
 
 // Returns an item for each day of the period, which is true if the note has the train run.
 pub fn expand(note: Str, year: Calendar) -> List<Bool> {
-  if note == no_running_days { return List.filled(year.size(), false) }
-  clauses = note.split_text("; ").map(text => read_clause(text, year))
+  if note == clause.no_running_days { return List.filled(year.size(), false) }
+  clauses = note.split_text(clause.clause_separator).map(text => read_clause(text, year))
   var runs = List<Bool>()
   for at in 0..year.size() {
     is_running = clauses.any(part => part.covers(year, at))
