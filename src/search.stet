@@ -1,0 +1,173 @@
+// Finds the shortest note for a train's running days.
+//
+// A note's clauses describe one span after another, and `clause.fit` settles each one's exceptions,
+// so only the spans and their patterns have to be chosen. That's a shortest path: each clause leads
+// from the first running day that's still to be described to the next such day, or to the end.
+// Millions of clauses may be tried, so they're measured without being written.
+import ./calendar { Calendar }
+import ./clause { Span }
+import ./pattern { Pattern, all_patterns, no_days }
+import ./reader
+
+data Candidate { pattern: Pattern, name_size: Size }
+
+fn candidates(has_holidays: Bool) -> List<Candidate> {
+  all_patterns(has_holidays)
+    .map(weekly => Candidate { pattern: weekly, name_size: weekly.name().size })
+}
+
+const plain_candidates = candidates(false)
+const holiday_candidates = candidates(true)
+const dates_only = Candidate { pattern: no_days, name_size: 0 }
+
+// The size of a clause's list of exceptions or extra days, as its days are added in order.
+type ListSize {
+  label_size: Size,
+  size: Int = 0,
+  last_day: Size? = none,
+  days_in_streak: Int = 0,
+  streak_start: Size = 0,
+  // The size as far as the streak's first date. Unlike `size`, it never falls, as that does when
+  // "to September 30" becomes "to October 1".
+  settled_size: Int = 0,
+}
+
+fn ListSize.add(edit self, year: Calendar, at: Size) {
+  @days_in_streak += 1
+  if @days_in_streak > clause.max_single_dates {
+    @size = @settled_size + clause.to_word.size + year.spell(at, @streak_start).size
+  } else {
+    @size += if @last_day is none { @label_size } else { clause.list_separator.size }
+    @size += year.spell(at, @last_day).size
+  }
+
+  if @days_in_streak == 1 { (@streak_start, @settled_size) = (at, @size) }
+  @last_day = at
+}
+
+// The size of " from May 1", or of nothing.
+fn opening_size(year: Calendar, first: Size) -> Int {
+  if first == 0 { 0 } else { clause.from_word.size + year.spell(first).size }
+}
+
+// The size of " until May 8", " to 8" or nothing.
+fn closing_size(year: Calendar, first: Size, last: Size) -> Int {
+  if last == year.size() - 1 { return 0 }
+  if first == 0 { return clause.until_word.size + year.spell(last).size }
+  clause.to_word.size + year.spell(last, first).size
+}
+
+// A clause that takes over at the running day `start`.
+data Step { start: Size, pattern: Pattern, span: Span }
+
+// The shortest ways found so far to describe all the running days before some day: their size, with
+// a separator after each clause, and the last clause of each.
+data Prefix { size: Int = Int.max_value(), last_steps: List<Step> = [] }
+
+fn Prefix.offer(edit self, size: Int, step: Step) {
+  if size > @size { return }
+  if size < @size { @last_steps.clear() }
+  @size = size
+  @last_steps.push(step)
+}
+
+// Both lists have an item for each day, and one for the end of the period.
+type Search { year: read Calendar, runs: [Bool], next_running: List<Size>, prefixes: List<Prefix> }
+
+fn Search.new(year: Calendar, runs: [Bool]) -> Search {
+  var next_running: List<Size> = List.filled(runs.size + 1, runs.size)
+  for at in reverse 0..runs.size {
+    next_running[at] = if runs[at] { at } else { next_running[at + 1] }
+  }
+
+  var prefixes = List.filled(runs.size + 1, Prefix {})
+  prefixes[next_running[0]].size = 0
+  Search { year, runs, next_running, prefixes }
+}
+
+// Offers each clause that has this pattern, and whose span begins at `first`.
+fn Search.try_spans(edit self, start: Size, first: Size, candidate: Candidate) {
+  end = @runs.size
+  has_heading = candidate.pattern != no_days
+  var fixed_size = @prefixes[start].size + clause.clause_separator.size
+  if has_heading {
+    fixed_size += candidate.name_size + opening_size(@year, first)
+  }
+
+  var except = ListSize { label_size: clause.except_label.size }
+  var also = ListSize { label_size: if has_heading { clause.also_label.size } else { 0 } }
+  for at in first..end {
+    if fixed_size + except.settled_size + also.settled_size > @prefixes[end].size { return }
+    is_running = @runs[at]
+    is_match = candidate.pattern.matches(@year.days[at])
+    if is_running {
+      except.days_in_streak = 0
+      if not is_match { also.add(@year, at) }
+    } else {
+      also.days_in_streak = 0
+      if is_match { except.add(@year, at) }
+    }
+
+    // "until June 30" is only said if the pattern has the train run on June 30, and it does.
+    can_end = if has_heading { (is_running and is_match) or at == end - 1 } else { is_running }
+    if not can_end { continue }
+    var size = fixed_size + except.size + also.size
+    if has_heading { size += closing_size(@year, first, at) }
+    step = Step { start, pattern: candidate.pattern, span: Span { first, last: at } }
+    @prefixes[@next_running[at + 1]].offer(size, step)
+  }
+}
+
+fn Search.measure_notes(edit self) {
+  patterns: [Candidate] = if @year.has_holidays() { holiday_candidates } else { plain_candidates }
+  first_running = @next_running[0]
+  for start in first_running..@runs.size {
+    if @prefixes[start].size >= @prefixes[@runs.size].size { continue }
+    @try_spans(start, start, dates_only)
+    for candidate in patterns {
+      if start == first_running { @try_spans(start, 0, candidate) }
+      if start > 0 and candidate.pattern.matches(@year.days[start]) {
+        @try_spans(start, start, candidate)
+      }
+    }
+  }
+}
+
+// Writes the shortest notes from their ends, and keeps the first in ASCII order. All the endings
+// that begin at one day have the same size, so only the first of those can be in that note.
+fn Search.write_note(self) -> Text {
+  var endings =
+    List.filled_by(@runs.size + 1, at => if at == @runs.size { some(Text()) } else { none })
+  for at in reverse 0..endings.size {
+    rest = copy endings[at] else continue
+    for step in @prefixes[at].last_steps {
+      var ending = clause.fit(@year, @runs, step.pattern, step.span).text(@year)
+      if not rest.is_empty() { ending.add("{clause.clause_separator}{rest}") }
+      if endings[step.start] is some(other) and other <= ending { continue }
+      endings[step.start] = ending
+    }
+  }
+
+  endings[@next_running[0]] else panic("a list of dates always reaches the end")
+}
+
+fn shortest_note(year: Calendar, runs: [Bool]) -> Text {
+  if not runs.has(true) { return clause.no_running_days }
+  var search = Search(year, runs)
+  search.measure_notes()
+  search.write_note()
+}
+
+fn reads_back(note: Str, year: Calendar, runs: [Bool]) -> Bool {
+  (reader.expand(note, year) catch _ { return false }) == runs
+}
+
+// A wrong note could strand passengers, so each one is read back before it's used.
+pub fn describe(year: Calendar, runs: [Bool]) -> Text {
+  require runs.size == year.size()
+  claim reads_back(result, year, runs)
+
+  note = shortest_note(year, runs)
+  if not reads_back(note, year, runs) { panic("a note doesn't expand to its running days") }
+  note
+}
