@@ -1,4 +1,8 @@
+import random
+import time { Date, DayNumber }
 import ./helpers { dates, day }
+import ./model { ModelDay, model_note }
+import ./period { Period }
 
 fn year_2025() -> Calendar {
   holidays = [
@@ -64,4 +68,61 @@ test "a note has a year where a date occurs twice" {
   long_year = Calendar(dates("2023-12-10", "2024-12-14"), Set())
   note = "daily, except December 12 2023, December 24, December 12 2024"
   expect reworded(note, long_year) == note
+}
+
+fn expect_model_agrees(year: Calendar, runs: [Bool]) {
+  days = List.filled_by(runs.size, at => {
+    date = Date.from_day_number(year.period.first + at)
+    ModelDay { date, is_holiday: year.days[at].is_holiday, runs: runs[at] }
+  })
+
+  expect describe(year, runs) == model_note(days)
+}
+
+// Up to three seasons, each with a weekly pattern of its own, and then some days changed.
+fn random_runs(year: Calendar, edit rng: random.Rng, changes: Int) -> List<Bool> {
+  var runs = List.filled(year.size(), false)
+  for season in 0..rng.between(1, 3) {
+    word = rng.choice(["daily", "weekdays", "workdays", "weekends", "Fridays", "", ""]) else ""
+    weekly = pattern.parse(word) else (rng.choice(all_patterns(true)) else no_days)
+    first = if season == 0 and rng.chance(0.5) { 0 } else { rng.below(runs.size) }
+    last = if rng.chance(0.5) { runs.size - 1 } else { rng.between(first, runs.size - 1) }
+    for at in first..=last { runs[at] = weekly.matches(year.days[at]) }
+  }
+
+  for _ in 0..changes { runs[rng.below(runs.size)] = rng.chance(0.5) }
+  runs
+}
+
+test "the note is the model's, for every day string of one week" {
+  set_time_limit(120s)
+  week = Calendar(dates("2025-04-28", "2025-05-04"), Set.of([day("2025-05-01")]))
+  for bits in 0..128 {
+    expect_model_agrees(week, List.filled_by(7, at => (bits >> at) % 2 == 1))
+  }
+}
+
+test "the note is the model's, over six weeks" {
+  set_time_limit(120s)
+  var rng = random.new(each(0..40))
+  first = day(rng.choice(["2024-12-15", "2025-04-14", "2025-09-10"]) else "") + rng.below(7)
+  holidays = Set.of(List.filled_by(rng.below(5), _ => DayNumber(first + rng.below(42))))
+  weeks = Calendar(Period { first, last: first + 41 }, holidays)
+  expect_model_agrees(weeks, random_runs(weeks, edit rng, changes: rng.below(6)))
+}
+
+test "the note is the model's, where dates occur twice" {
+  set_time_limit(120s)
+  var rng = random.new(each(0..10))
+  long_year = Calendar(dates("2023-12-10", "2024-12-14"), Set())
+  runs = List.filled_by(371, at => (at < 8 or at >= 363) and rng.chance(0.6))
+  expect_model_agrees(long_year, runs)
+}
+
+test "a whole year's note expands to its days" {
+  set_time_limit(120s)
+  var rng = random.new(each(0..20))
+  year = year_2025()
+  runs = random_runs(year, edit rng, changes: rng.choice([0, 3, 20, 400]) else 0)
+  expect reader.expand(describe(year, runs), year) == runs
 }

@@ -1,0 +1,177 @@
+// A slow, plain version of the search, written from README.md's "Which note is chosen". It writes
+// out every clause that's considered, and shares no code with the program.
+import time { Date, month_names }
+
+pub data ModelDay { date: Date, is_holiday: Bool, runs: Bool }
+
+// What a holiday does is none if it counts as its weekday.
+data ModelPattern { weekdays: List<Bool>, on_holidays: Bool? }
+
+fn ModelPattern.has(self, day: ModelDay) -> Bool {
+  if day.is_holiday and @on_holidays is some(runs) {
+    runs
+  } else {
+    @weekdays[day.date.weekday() - 1]
+  }
+}
+
+const day_names: [Str; 7] = [
+  "Monday", "Tuesday", "Wednesday", "Thursday", "Friday", "Saturday", "Sunday",
+]
+
+fn weekdays_name(weekdays: [Bool]) -> Text {
+  chosen = [0, 1, 2, 3, 4, 5, 6].filter(at => weekdays[at])
+  if chosen.size == 7 { return "daily" }
+  if chosen == [0, 1, 2, 3, 4] { return "weekdays" }
+  if chosen == [5, 6] { return "weekends" }
+  if chosen.size == 1 { return "{day_names[chosen[0]]}s" }
+  var groups = List<List<Text>>()
+  for at in chosen {
+    if at == 0 or not weekdays[at - 1] { groups.push([]) }
+    groups[groups.size - 1].push(day_names[at][..3])
+  }
+
+  if weekdays[0] and weekdays[6] {
+    from_monday = groups.remove(0)
+    groups[groups.size - 1].append(from_monday)
+  }
+
+  groups
+    .map(group => if group.size < 3 {
+      group.join("/")
+    } else {
+      "{group[0]}-{group[group.size - 1]}"
+    })
+    .join("/")
+}
+
+fn ModelPattern.name(self) -> Text {
+  if not @weekdays.has(true) { return "holidays" }
+  base = weekdays_name(@weekdays)
+  runs = @on_holidays else return base
+  if runs {
+    "{base} and holidays"
+  } else if base == "weekdays" {
+    "workdays"
+  } else {
+    "{base} but not holidays"
+  }
+}
+
+fn model_patterns(days: [ModelDay]) -> List<(Text, List<Bool>)> {
+  var patterns = List<(Text, List<Bool>)>()
+  for bits in 0..128 {
+    for on_holidays in [none, some(true), some(false)] {
+      if on_holidays is not none and not days.any(day => day.is_holiday) { continue }
+      if bits == 0 and on_holidays != true { continue }
+      pattern = ModelPattern {
+        weekdays: List.filled_by(7, at => (bits >> at) % 2 == 1),
+        on_holidays,
+      }
+
+      patterns.push((pattern.name(), days.map(day => pattern.has(day))))
+    }
+  }
+
+  patterns
+}
+
+fn is_repeated(days: [ModelDay], at: Int) -> Bool {
+  date = days[at].date
+  [at - 366, at - 365, at + 365, at + 366].any(other => {
+    days.get(other) is some(day) and day.date.month == date.month and day.date.day == date.day
+  })
+}
+
+fn date_text(days: [ModelDay], at: Int, previous: Int?) -> Text {
+  date = days[at].date
+  if is_repeated(days, at) {
+    return "{month_names[date.month - 1]} {date.day} {date.year}"
+  }
+
+  if previous is some(before) and not is_repeated(days, before) and at - before < date.day {
+    return "{date.day}"
+  }
+
+  "{month_names[date.month - 1]} {date.day}"
+}
+
+fn dates_text(days: [ModelDay], listed: [Int]) -> Text {
+  var groups = List<List<Int>>()
+  for index, at in listed {
+    is_same_streak = index > 0 and days[listed[index - 1]..at].all(day => day.runs == days[at].runs)
+    if not is_same_streak { groups.push([]) }
+    groups[groups.size - 1].push(at)
+  }
+
+  var entries = List<Text>(), previous: Int? = none
+  for group in groups {
+    last = group[group.size - 1]
+    opening = date_text(days, group[0], previous)
+    closing = date_text(days, last, group[0])
+    entries.push(match group.size {
+      1 => opening
+      2 => "{opening}, {closing}"
+      else => "{opening} to {closing}"
+    })
+
+    previous = last
+  }
+
+  entries.join(", ")
+}
+
+fn clause_text(days: [ModelDay], name: Str, matches: [Bool], first: Int, last: Int) -> Text {
+  var text = "{name}", except = List<Int>(), also = List<Int>()
+  if first > 0 { text.add(" from {date_text(days, first, none)}") }
+  if last < days.size - 1 {
+    text.add(
+      if first > 0 {
+        " to {date_text(days, last, first)}"
+      } else {
+        " until {date_text(days, last, none)}"
+      }
+    )
+  }
+
+  for at in first..=last {
+    if matches[at] and not days[at].runs { except.push(at) }
+    if days[at].runs and not matches[at] { also.push(at) }
+  }
+
+  if except.size > 0 { text.add(", except {dates_text(days, except)}") }
+  if also.size > 0 { text.add(", also {dates_text(days, also)}") }
+  text
+}
+
+pub fn model_note(days: [ModelDay]) -> Text {
+  running = List.filled_by(days.size, at => at).filter(at => days[at].runs)
+  if running.is_empty() { return "never" }
+  patterns = model_patterns(days)
+
+  // best[i] is the best note for running[i..].
+  var best = List.filled(running.size, Text())
+  for i in reverse 0..running.size {
+    var notes = List<Text>()
+    for j in i..running.size {
+      is_final = j == running.size - 1
+      rest = if is_final { "" } else { "; {best[j + 1]}" }
+      notes.push(dates_text(days, running[i..j + 1]) + rest)
+      for (name, matches) in patterns {
+        var firsts = [running[i]].filter(at => matches[at])
+        var lasts = [running[j]].filter(at => matches[at])
+        if i == 0 { firsts.push(0) }
+        if is_final { lasts.push(days.size - 1) }
+        for first in firsts {
+          for last in lasts {
+            notes.push(clause_text(days, name, matches, first, last) + rest)
+          }
+        }
+      }
+    }
+
+    best[i] = notes.min_by(note => (note.size, note[..])) else panic("there's a list of dates")
+  }
+
+  best[0]
+}
