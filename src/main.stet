@@ -1,19 +1,29 @@
 // The command line. This is the only module that reads or prints anything.
 import cli
 import io
+import parallel
 import system
 import time { DayNumber }
 import ./amendments { Train, TrainError }
 import ./calendar { Calendar }
+import ./period { Period }
 import ./reader
 import ./records { BadLine, Record }
+import ./search
 
 // Applies amendments to train records, and describes each train's running days in a short note.
 type Command =
+  | notes(NotesOptions)    // print each train's note, after its amendments
   | days(RecordFiles)      // print each train's day string, after its amendments
   | expand(ExpandOptions)  // turn a list of notes back into day strings
 
 data RecordFiles {
+  // train records and amendments, in any order (default: standard input)
+  files: List<cli.FileOrDash>,
+}
+
+data NotesOptions {
+  holidays: cli.File?,  // holidays that notes may refer to, one YYYY-MM-DD on each line
   // train records and amendments, in any order (default: standard input)
   files: List<cli.FileOrDash>,
 }
@@ -24,6 +34,7 @@ data ExpandOptions {
 }
 
 Command is cli.Cli
+NotesOptions is cli.Cli { holidays as "--holidays FILE", files as "FILE" }
 ExpandOptions is cli.Cli { holidays as "--holidays FILE", files as "FILE" }
 RecordFiles is cli.Cli { files as "FILE" }
 
@@ -80,9 +91,26 @@ fn list_days(trains: [Train]) -> Text {
     .join("")
 }
 
+// Many trains run on the same days, and share one search.
+fn list_notes(trains: [Train], holidays: Set<DayNumber>) -> Text {
+  schedules: List<(Period, List<Bool>)> =
+    Set.of(trains.map(train => (train.period, train.runs))).keys()
+  notes = Map.of_pairs(parallel.map(schedules, schedule => {
+    (schedule, search.describe(Calendar(schedule.0, holidays), schedule.1))
+  }))
+
+  trains
+    .map(train => {
+      note = notes.get((train.period, train.runs)) else panic("every train was described")
+      records.listing_line(train.number, train.period, note)
+    })
+    .join("")
+}
+
 // Returns the whole output, so that nothing is printed if any of the input is refused.
 fn run(command: Command) -> Text {
   match command {
+    :notes(input) => list_notes(read_trains(input.files), read_holidays(input.holidays))
     :days(input) => list_days(read_trains(input.files))
     :expand(input) => list_days(expand_notes(input.files, read_holidays(input.holidays)))
   }

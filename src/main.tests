@@ -2,18 +2,18 @@
 import server/scenarios { CommandResult, run_command, write_file }
 
 const trains = """
-  # Two weeks in May
-  T   9512      1 2025-05-05 2025-05-18 11111001111100
+  # Three weeks in May
+  T   9512      1 2025-05-05 2025-05-25 111110011111001111100
 
-  T     77      1 2025-05-05 2025-05-18 00000110000011
+  T     77      1 2025-05-05 2025-05-25 000001100000110000011
   """
 const second_issue = "C   9512      2 2025-05-08 2025-05-09 11\n"
 const third_issue = "A   9512      3 2025-05-08 2025-05-08 1\n"
 const holidays = "# Czech Republic\n2025-05-01\n2025-05-08\tDen vítězství\n"
 
 const amended_days = """
-      77 2025-05-05 2025-05-18 00000110000011
-    9512 2025-05-05 2025-05-18 11110001111100
+      77 2025-05-05 2025-05-25 000001100000110000011
+    9512 2025-05-05 2025-05-25 111100011111001111100
 
   """
 
@@ -76,7 +76,7 @@ test "expand turns notes into day strings" with scenarios {
   with_tool(() => {
     write_file(
       "notes",
-      "    77 2025-05-05 2025-05-18 weekends\n  9512 2025-05-05 2025-05-18 weekdays, except May 9  \n",
+      "    77 2025-05-05 2025-05-25 weekends\n  9512 2025-05-05 2025-05-25 weekdays, except May 9  \n",
     )
     expect run_command("expand notes") == CommandResult { stdout: amended_days }
     expect run_command("expand --holidays holidays", input: "     1 2025-05-05 2025-05-11 workdays")
@@ -95,5 +95,38 @@ test "expand names a bad note or holiday" with scenarios {
       == refusal(1, "second:1: column 7: expected a space after the train number")
     expect run_command("expand --holidays missing notes")
       == refusal(2, "missing: no such file or folder")
+  })
+}
+
+test "notes describes each train after its amendments" with scenarios {
+  with_tool(() => {
+    expect run_command("notes third trains second") == CommandResult {
+      stdout: "    77 2025-05-05 2025-05-25 weekends\n  9512 2025-05-05 2025-05-25 weekdays, except May 9\n",
+    }
+
+    expect run_command("notes") == CommandResult {}
+    expect run_command("notes second")
+      == refusal(1, "train 9512: 2025-05-08 is amended, but no train record covers it")
+  })
+}
+
+test "notes uses the holidays, and expand reads its output" with scenarios {
+  with_tool(() => {
+    notes = run_command("notes --holidays holidays trains second").stdout
+    expect notes.ends_with("  9512 2025-05-05 2025-05-25 workdays, except May 9\n")
+    expect run_command("expand --holidays holidays", input: notes)
+      == run_command("days trains second")
+  })
+}
+
+test "trains share a note only if their periods are the same too" with scenarios {
+  with_tool(() => {
+    input = """
+      T      1      1 2025-05-05 2025-05-11 1111100
+      T      2      1 2025-05-06 2025-05-12 1111100
+      T      3      1 2025-05-05 2025-05-11 1111100
+      """
+    expect run_command("notes", input: input).stdout.lines().map(line => line[29..])
+      == ["weekdays", "Tue-Sat", "weekdays"]
   })
 }
