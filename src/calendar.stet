@@ -60,3 +60,8 @@ pub fn Calendar.spell(self, at: Size, previous: Size? = none) -> Str {
   if previous is some(before) and can_share_month(@days[before], day) { return day.short_name }
   day.full_name
 }
+
+// A range that ends in another month names both, since "May 2, 21 to June 5" is hard to read.
+pub fn Calendar.spell_range_start(self, first: Size, last: Size, previous: Size?) -> Str {
+  @spell(first, if can_share_month(@days[first], @days[last]) { previous } else { none })
+}

@@ -71,7 +71,7 @@ fn list_text(spans: [Span], year: Calendar) -> Text {
   var text = "", previous: Size? = none
   for span in spans {
     if previous is not none { text.add(list_separator) }
-    text.add(year.spell(span.first, previous))
+    text.add(year.spell_range_start(span.first, span.last, previous))
     if span.last > span.first { text.add("{to_word}{year.spell(span.last, span.first)}") }
     previous = span.last
   }

@@ -21,6 +21,7 @@ test fitted {
   "11110000111110", "weekdays", 0, 13 => "weekdays, except May 2, 5, also May 10"
   "11100000011100", "weekdays", 0, 13 => "weekdays, except May 1 to 6"
   "11100110011100", "", 0, 13         => "April 28 to 30, May 3, 4, 7 to 9"
+  "10111100000000", "", 0, 13         => "April 28, April 30 to May 3"
 }
 
 type Position = Int where 0 <= it < 14

@@ -107,8 +107,9 @@ fn dates_text(days: [ModelDay], listed: [Int]) -> Text {
   var entries = List<Text>(), previous: Int? = none
   for group in groups {
     last = group[group.size - 1]
-    opening = date_text(days, group[0], previous)
     closing = date_text(days, last, group[0])
+    names_both_months = group.size > 2 and closing.contains(" ")
+    opening = date_text(days, group[0], if names_both_months { none } else { previous })
     entries.push(match group.size {
       1 => opening
       2 => "{opening}, {closing}"

@@ -27,21 +27,28 @@ type ListSize {
   last_day: Size? = none,
   days_in_streak: Int = 0,
   streak_start: Size = 0,
-  // The size as far as the streak's first date. Unlike `size`, it never falls, as that does when
-  // "to September 30" becomes "to October 1".
+  day_before_streak: Size? = none,
+  // The size up to where the streak's first date is written. Unlike `size`, it never falls, as that
+  // does when "to September 30" becomes "to October 1".
   settled_size: Int = 0,
 }
 
 fn ListSize.add(edit self, year: Calendar, at: Size) {
   @days_in_streak += 1
   if @days_in_streak > clause.max_single_dates {
-    @size = @settled_size + clause.to_word.size + year.spell(at, @streak_start).size
+    opening = year.spell_range_start(@streak_start, at, @day_before_streak)
+    @size = @settled_size + opening.size + clause.to_word.size + year.spell(at, @streak_start).size
   } else {
     @size += if @last_day is none { @label_size } else { clause.list_separator.size }
+    if @days_in_streak == 1 {
+      @streak_start = at
+      @day_before_streak = @last_day
+      @settled_size = @size
+    }
+
     @size += year.spell(at, @last_day).size
   }
 
-  if @days_in_streak == 1 { (@streak_start, @settled_size) = (at, @size) }
   @last_day = at
 }
 
