@@ -34,13 +34,27 @@ pub const max_single_dates = 2
 
 // The streak that starts the span.
 fn first_streak(runs: [Bool], span: Span) -> Span {
+  require span.last < runs.size
+  claim result.first == span.first and result.last <= span.last
+  claim every at in result.first..result.last + 1 { runs[at] == runs[span.first] }
+
   var last = span.first
   while last < span.last and runs[last + 1] == runs[span.first] { last += 1 }
   Span { first: span.first, last }
 }
 
+spec fn lists(spans: [Span], at: Int) -> Bool {
+  any span in spans { span.first <= at <= span.last }
+}
+
 // The dates or the range that a note has to list, to correct the pattern in this streak.
 fn corrections(year: Calendar, pattern: Pattern, streak: Span, is_running: Bool) -> List<Span> {
+  require streak.last < year.size()
+  claim every span in result { streak.first <= span.first and span.last <= streak.last }
+  claim every at in streak.first..streak.last + 1 {
+    if pattern.matches(year.days[at]) != is_running { lists(result, at) }
+  }
+
   var wrong_days = List<Span>()
   for at in streak.first..streak.last + 1 {
     if pattern.matches(year.days[at]) != is_running {
@@ -55,6 +69,9 @@ fn corrections(year: Calendar, pattern: Pattern, streak: Span, is_running: Bool)
 // Returns the clause with this pattern that covers exactly the running days in the span.
 pub fn fit(year: Calendar, runs: [Bool], pattern: Pattern, span: Span) -> Clause {
   require runs.size == year.size(), span.last < runs.size
+  claim every at in 0..runs.size {
+    result.covers(year, at) == (runs[at] and span.first <= at <= span.last)
+  }
 
   var except = List<Span>(), also = List<Span>(), next = span.first
   while next <= span.last {
