@@ -1,0 +1,20 @@
+#!/bin/sh
+# Runs README.md's examples through the built program, $PROGRAM.
+set -eu
+examples=$(dirname "$0")/../examples
+
+cat > expected <<'END'
+   671 2024-12-15 2025-12-13 daily, except December 24, 25, 31
+  9512 2024-12-15 2025-12-13 weekdays until June 30, except May 9
+  9520 2024-12-15 2025-12-13 workdays, except July 1 to August 29, also May 10
+ 17904 2024-12-15 2025-12-13 weekends and holidays from March 29 to October 28
+END
+"$PROGRAM" notes --holidays "$examples/holidays.txt" "$examples/amendments.txt" "$examples/trains.txt" > notes
+diff expected notes
+
+"$PROGRAM" days "$examples/trains.txt" "$examples/amendments.txt" > days
+"$PROGRAM" expand --holidays "$examples/holidays.txt" < notes > expanded
+diff days expanded
+
+days=$(echo '  9512 2025-05-05 2025-05-18 weekdays, except May 9' | "$PROGRAM" expand)
+test "$days" = '  9512 2025-05-05 2025-05-18 11110001111100'
