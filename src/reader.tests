@@ -30,6 +30,8 @@ test "a note that can't be understood is refused" {
   expect in_fortnight("often until May 2") == `"often" isn't a pattern of days`
   expect in_fortnight("daily, except 9") == `"9" isn't a date`
   expect in_fortnight("May 99999999999999999999") == `"May 99999999999999999999" isn't a date`
+  expect in_fortnight("May 1 and May 2") == `"May 1 and May 2" isn't a date`
+  expect in_fortnight("often and holidays") == `"often and holidays" isn't a pattern of days`
   expect in_fortnight("April 31") == `"April 31" isn't a day from 2025-04-28 to 2025-05-11`
   expect in_fortnight("May 1 2024") == `"May 1 2024" isn't a day from 2025-04-28 to 2025-05-11`
   expect in_fortnight("daily from May 6 to 2") == `"May 6 to 2" ends before it starts`

@@ -126,3 +126,23 @@ test "a whole year's note expands to its days" {
   runs = random_runs(year, edit rng, changes: rng.choice([0, 3, 20, 400]) else 0)
   expect reader.expand(describe(year, runs), year) == runs
 }
+
+test "the size that the search measured is the size of the note that it wrote" {
+  set_time_limit(120s)
+  var rng = random.new(each(0..20))
+  year = year_2025()
+  runs = random_runs(year, edit rng, changes: 10)
+  var search = Search(year, runs)
+  search.measure_notes()
+  expect search.prefixes[runs.size].size == search.write_note().size + clause.clause_separator.size
+}
+
+test "a clause is measured without the month that its span doesn't repeat" {
+  expect reworded("December 20, 27, July 14 to 19, 21 to 26, 28, 29; Fridays from August 1")
+    == "December 20, 27; Mon-Sat from July 14 to 29; Fridays from August 1"
+}
+
+test "a clause isn't given up while its last range could still get shorter" {
+  expect reworded("weekdays, except February 4, 5, July 7 to November 17, also July 5")
+    == "weekdays and holidays, except February 4, 5, July 6 to November 17"
+}
