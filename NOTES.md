@@ -17,3 +17,17 @@
 4. No description that's considered is shorter than the note, and a tie always goes the same way.
 5. Input that's damaged or contradicts itself is refused, and nothing is printed for it. No
    amendment is dropped for want of a train or a day to apply it to.
+
+## Other rules
+- `notes` and `days` list trains by number, and then by period. `expand` keeps its input's order.
+- Numbers may be padded with spaces or zeros, so 009512 and 9512 are one train.
+- A train may have train records for several periods, and gets a line for each. Two such periods
+  that overlap without being the same are refused.
+- An amendment's period needn't be its train's, but a day that it marks outside all of the train's
+  periods is refused.
+- The first problem stops the run, and no train is printed.
+- `days` prints a listing and not a train record, so that its output can't be fed back in and hide
+  an earlier issue that arrives late.
+- `expand` refuses a note that mentions holidays if none was supplied in its period.
+- `expand` accepts notes that `notes` wouldn't write, such as `Mon-Fri` or clauses that overlap. In
+  one clause, "also" overrides "except". A day that one clause excepts and another covers is refused.

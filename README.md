@@ -1,4 +1,86 @@
 # daynotes
 
 Applies timetable amendments to fixed-width train records, and describes the days on which each
-train runs in a short note.
+train runs in a short note. It also reads such notes back into day strings.
+
+    $ stet build -o tmp/daynotes && PATH=$PWD/tmp:$PATH
+    $ cd examples
+    $ daynotes notes --holidays holidays.txt amendments.txt trains.txt
+       671 2024-12-15 2025-12-13 daily, except December 24, 25, 31
+      9512 2024-12-15 2025-12-13 weekdays until June 30, except May 9
+      9520 2024-12-15 2025-12-13 workdays, except July 1 to August 29, also May 10
+     17904 2024-12-15 2025-12-13 weekends and holidays from March 29 to October 28
+    $ echo '  9512 2025-05-05 2025-05-18 weekdays, except May 9' | daynotes expand
+      9512 2025-05-05 2025-05-18 11110001111100
+
+| Command | Reads | Prints for each train |
+|-|-|-|
+| `notes [--holidays FILE] [FILE...]` | records | its note |
+| `days [FILE...]` | records | its day string |
+| `expand [--holidays FILE] [FILE...]` | lines as `notes` prints them | its day string |
+
+With no file, or for `-`, it reads standard input. It exits with 1 if the input is refused, 2 for a
+wrong command line or a file that can't be read, and 3 if the output couldn't be written.
+
+## Input
+
+    T   9512      1 2025-05-05 2025-05-18 11111001111100
+    C   9512      2 2025-05-09 2025-05-09 1
+
+| Columns | Field |
+|-|-|
+| 1 | `T` for a train record, `C` to cancel the days marked 1, or `A` to add them |
+| 3–8 | train number |
+| 10–15 | issue number |
+| 17–26, 28–37 | the first and last days of the record's period, which has up to 371 days |
+| 39 on | a 0 or a 1 for each day of that period |
+
+On each day, the highest issue that mentions the day decides. A holiday file has a YYYY-MM-DD date on
+each line, which a name may follow. **Give `expand` the same holidays that `notes` had.** Blank lines
+and lines that begin with `#` are skipped in every file.
+
+## Notes
+
+A note is `never`, or clauses joined by `; `. The train runs on each day that a clause covers. A
+clause is either a list of dates, or these parts, of which only the first is required:
+
+| Part | Examples |
+|-|-|
+| a pattern | `daily`, `weekdays`, `weekends`, `workdays` (weekdays but not holidays), `holidays`, `Fridays`, `Mon-Wed/Fri`, `Sundays and holidays`, `Mon-Sat but not holidays` |
+| its span | `until June 30`, `from May 3`, `from May 3 to 28` |
+| days without the train | `, except December 24, 31, July 1 to August 29` |
+| extra days | `, also May 10` |
+
+Ranges include both ends. A month isn't repeated within a list or a range, unless it starts a range
+that ends in another month. A date that occurs twice in the period is written in full, as in
+`December 12 2024`.
+
+### Which note is chosen
+
+The note with the fewest characters wins, and a tie goes to the first in ASCII order. The notes
+considered are all those in which:
+
+- The clauses describe one span after another, without overlapping.
+- Each pattern is any set of weekdays. If the period has holidays, it may add or leave out all of them.
+- A span begins and ends with the period, or on a running day that its pattern matches.
+- A list has just the days of its span that the pattern gets wrong. Three or more of them are written
+  as one range if the train runs on every day from the first to the last, or on none.
+
+## What's proved, and what isn't
+
+**Proved,** for records that have been read and aren't refused:
+- Each day of each train follows the highest issue that mentions it, among that train's records.
+- The decision about a day doesn't depend on the order of the records, or on repeats.
+- Every day that a record mentions is in the period of a train in the result, so none is dropped.
+- A clause that's fitted to a span covers exactly the running days in it. This is about the clause's
+  pattern and lists, before they're put into words.
+
+**Checked on every call:** each finished note is read back by the code that `expand` uses, and the
+program stops without printing if its days differ.
+
+**Only tested:** that the note is the shortest and how ties go, against a slow model that writes out
+every clause, on short or sparse day strings; that patterns and dates mean what their words say;
+reading and printing lines; and which input is refused.
+
+On four cores, 20,000 trains took from 1 second, when most shared their days with others, to about
+20 seconds, when most had seasons or exceptions of their own.
