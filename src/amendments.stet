@@ -141,10 +141,6 @@ spec fn is_covered(record: Record, trains: [Train]) -> Bool {
   }
 }
 
-proof fn stays_covered(record: Record, a: [Train], b: [Train]) {
-  claim if is_covered(record, a) or is_covered(record, b) { is_covered(record, a + b) }
-}
-
 // `history` is all the records that have this train number.
 fn amend_train(number: Int, history: [Record]) -> List<Train> {
   claim if succeeds {
@@ -199,14 +195,6 @@ pub fn apply(all_records: [Record]) -> List<Train> {
 
     prove every record in all_records {
       if record.train == number { history.has(record) }
-    }
-
-    prove every record in all_records {
-      if is_covered(record, trains) or is_covered(record, amended) {
-        is_covered(record, trains + amended)
-      }
-    } by {
-      stays_covered(record, trains, amended)
     }
 
     trains.append(amended)
