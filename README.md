@@ -82,5 +82,5 @@ program stops without printing if its days differ.
 every clause, on short or sparse day strings; that patterns and dates mean what their words say;
 reading and printing lines; and which input is refused.
 
-On four cores, 20,000 trains took from 1 second, when most shared their days with others, to about
-20 seconds, when most had seasons or exceptions of their own.
+On four cores, 20,000 trains took from 2 seconds, when most shared their days with others, to about
+25 seconds, when most had seasons or exceptions of their own.
