@@ -50,6 +50,55 @@ spec fn follows_issues(history: [Record], dates: Period, runs: [Bool]) -> Bool {
   every at in 0..runs.size { prevails(history, dates.first + at, runs[at]) }
 }
 
+spec fn mentions(record: Record, day: Int) -> Bool {
+  says(record, day, true) or says(record, day, false)
+}
+
+// The highest issue that mentions the day both has the train run and has it not run.
+spec fn is_disputed(history: [Record], day: Int) -> Bool {
+  any a in history {
+    says(a, day, true)
+      and (any b in history { says(b, day, false) and b.issue == a.issue })
+      and every other in history {
+        if mentions(other, day) { other.issue <= a.issue }
+      }
+  }
+}
+
+// A train record has this period.
+spec fn is_year(history: [Record], dates: Period) -> Bool {
+  any record in history { record.kind == :train and record.period == dates }
+}
+
+spec fn is_in_a_year(history: [Record], day: Int) -> Bool {
+  any record in history {
+    record.kind == :train and record.period.first <= day <= record.period.last
+  }
+}
+
+spec fn is_stray(history: [Record], day: Int) -> Bool {
+  (any record in history { mentions(record, day) }) and not is_in_a_year(history, day)
+}
+
+spec fn overlap(a: Period, b: Period) -> Bool { a != b and a.first <= b.last and b.first <= a.last }
+
+// One train's records really have this conflict.
+spec fn has_conflict(history: [Record], conflict: Conflict) -> Bool {
+  match conflict {
+    :disputed_day(day) => is_disputed(history, day)
+    :no_train_record(day) => is_stray(history, day)
+    :overlapping_periods(a, b) => is_year(history, a) and is_year(history, b) and overlap(a, b)
+  }
+}
+
+spec fn is_consistent(history: [Record]) -> Bool {
+  every conflict: Conflict { not has_conflict(history, conflict) }
+}
+
+spec fn history_of(all_records: [Record], number: Int) -> [Record] {
+  all_records.filter(record => record.train == number)
+}
+
 // Whether the record has the train run on this day, or none if it doesn't mention the day.
 fn ruling(record: Record, day: Int) -> Bool? {
   if not record.period.has(day) { return none }
@@ -73,6 +122,9 @@ spec fn is_last_to_say(history: [Record], day: Int, runs: Bool, issue: Int) -> B
 fn decide(history: [Record], day: Int) -> Bool? {
   claim (result == true) == prevails(history, day, true)
   claim (result == false) == prevails(history, day, false)
+  claim if any record in history { mentions(record, day) } {
+    (result is none) == is_disputed(history, day)
+  }
 
   var last_for = -1, last_against = -1
   for at, record in history {
@@ -97,9 +149,12 @@ pub proof fn order_and_repeats_are_ignored(a: [Record], b: [Record], day: Int) {
 }
 
 fn running_days(history: [Record], dates: Period) -> List<Bool> {
+  proved require is_year(history, dates)
   claim if succeeds {
     result.size == dates.size() and follows_issues(history, dates, result)
   }
+
+  claim if fails Conflict(conflict) { has_conflict(history, conflict) }
 
   var runs = List<Bool>()
   for day in dates.first..=dates.last {
@@ -111,6 +166,18 @@ fn running_days(history: [Record], dates: Period) -> List<Bool> {
 
 // The periods of a train's train records, in order. It has one for each timetable year.
 fn timetable_years(history: [Record]) -> List<Period> {
+  claim if succeeds {
+    every dates: Period { result.has(dates) == is_year(history, dates) }
+  }
+
+  claim if succeeds {
+    every j in 0..result.size {
+      every i in 0..j { result[i].last < result[j].first }
+    }
+  }
+
+  claim if fails Conflict(conflict) { has_conflict(history, conflict) }
+
   var years = history.filter(record => record.kind == :train).map(record => record.period)
   years.sort_by(year => (year.first, year.last))
   years.dedup()
@@ -125,6 +192,16 @@ fn timetable_years(history: [Record]) -> List<Period> {
 
 // The first day that the record mentions outside all of these years.
 fn first_stray_day(record: Record, years: [Period]) -> DayNumber? {
+  claim if result is some(day) {
+    mentions(record, day) and not years.any(year => year.has(day))
+  }
+
+  claim every day in record.period.first..=record.period.last {
+    if mentions(record, day) and not years.any(year => year.has(day)) {
+      result is some(first) and first <= day
+    }
+  }
+
   for day in record.period.first..=record.period.last {
     if ruling(record, day) is not none and not years.any(year => year.has(day)) { return day }
   }
@@ -132,10 +209,24 @@ fn first_stray_day(record: Record, years: [Period]) -> DayNumber? {
   none
 }
 
+fn earliest_stray_day(history: [Record], years: [Period]) -> DayNumber? {
+  proved require every dates: Period { years.has(dates) == is_year(history, dates) }
+  claim if result is some(day) { is_stray(history, day) }
+  claim every day: DayNumber {
+    if is_stray(history, day) { result is some(first) and first <= day }
+  }
+
+  prove every day: DayNumber {
+    years.any(year => year.has(day)) == is_in_a_year(history, day)
+  }
+
+  history.filter_map(record => first_stray_day(record, years)).min()
+}
+
 // Every day that the record mentions is in the period of a train that has its number.
 spec fn is_covered(record: Record, trains: [Train]) -> Bool {
   every day in record.period.first..=record.period.last {
-    if says(record, day, true) or says(record, day, false) {
+    if mentions(record, day) {
       any train in trains { train.number == record.train and train.period.has(day) }
     }
   }
@@ -155,29 +246,41 @@ fn amend_train(number: Int, history: [Record]) -> List<Train> {
     }
   }
 
+  claim if succeeds { is_consistent(history) }
+  claim if fails Conflict(conflict) { has_conflict(history, conflict) }
+
   years = timetable_years(history)
-  if history.filter_map(record => first_stray_day(record, years)).min() is some(day) {
-    fail Conflict.no_train_record(day)
+  if earliest_stray_day(history, years) is some(day) { fail Conflict.no_train_record(day) }
+
+  trains = years.map(year => Train { number, period: year, runs: running_days(history, year) })
+  prove every day: DayNumber { not is_disputed(history, day) }
+  prove every a: Period {
+    every b: Period {
+      not (is_year(history, a) and is_year(history, b) and overlap(a, b))
+    }
   }
 
-  years.map(year => Train { number, period: year, runs: running_days(history, year) })
+  trains
 }
 
 // Returns the trains in order of their numbers, and then of their periods.
 pub fn apply(all_records: [Record]) -> List<Train> {
   claim if succeeds {
     every train in result {
-      follows_issues(
-        all_records.filter(record => record.train == train.number),
-        train.period,
-        train.runs,
-      )
+      follows_issues(history_of(all_records, train.number), train.period, train.runs)
     }
   }
 
   // No record is dropped for want of a train or a day to apply it to.
   claim if succeeds {
     every record in all_records { is_covered(record, result) }
+  }
+
+  // The records are refused just when a train's have a conflict, and the error names a real one.
+  claim succeeds
+    == every record in all_records { is_consistent(history_of(all_records, record.train)) }
+  claim if fails TrainError(error) {
+    has_conflict(history_of(all_records, error.train), error.conflict)
   }
 
   histories = all_records.group_by(record => record.train)
