@@ -232,20 +232,40 @@ spec fn is_covered(record: Record, trains: [Train]) -> Bool {
   }
 }
 
+// By number and then by period, so that no train is listed twice for one day.
+spec fn is_in_order(trains: [Train]) -> Bool {
+  every j in 0..trains.size {
+    every i in 0..j {
+      trains[i].number < trains[j].number
+        or (trains[i].number == trains[j].number and trains[i].period.last < trains[j].period.first)
+    }
+  }
+}
+
+// If it's a train record, there's a train with its number and its period.
+spec fn is_listed(record: Record, trains: [Train]) -> Bool {
+  record.kind != :train or any train in trains {
+    train.number == record.train and train.period == record.period
+  }
+}
+
 // `history` is all the records that have this train number.
 fn amend_train(number: Int, history: [Record]) -> List<Train> {
   claim if succeeds {
     every train in result {
-      train.number == number and follows_issues(history, train.period, train.runs)
+      train.number == number
+        and is_year(history, train.period)
+        and follows_issues(history, train.period, train.runs)
     }
   }
 
   claim if succeeds {
     every record in history {
-      if record.train == number { is_covered(record, result) }
+      if record.train == number { is_covered(record, result) and is_listed(record, result) }
     }
   }
 
+  claim if succeeds { is_in_order(result) }
   claim if succeeds { is_consistent(history) }
   claim if fails Conflict(conflict) { has_conflict(history, conflict) }
 
@@ -263,7 +283,6 @@ fn amend_train(number: Int, history: [Record]) -> List<Train> {
   trains
 }
 
-// Returns the trains in order of their numbers, and then of their periods.
 pub fn apply(all_records: [Record]) -> List<Train> {
   claim if succeeds {
     every train in result {
@@ -274,6 +293,16 @@ pub fn apply(all_records: [Record]) -> List<Train> {
   // No record is dropped for want of a train or a day to apply it to.
   claim if succeeds {
     every record in all_records { is_covered(record, result) }
+  }
+
+  // Each train record's train is listed, once and in order, and no other is.
+  claim if succeeds {
+    every record in all_records { is_listed(record, result) }
+  }
+
+  claim if succeeds { is_in_order(result) }
+  claim if succeeds {
+    every train in result { is_year(history_of(all_records, train.number), train.period) }
   }
 
   // The records are refused just when a train's have a conflict, and the error names a real one.
@@ -288,8 +317,13 @@ pub fn apply(all_records: [Record]) -> List<Train> {
   numbers = histories.keys().sorted()
   for at, number in numbers {
     invariant every record in all_records {
-      if numbers[..at].has(record.train) { is_covered(record, trains) }
+      if numbers[..at].has(record.train) {
+        is_covered(record, trains) and is_listed(record, trains)
+      }
     }
+
+    invariant every train in trains { numbers[..at].has(train.number) }
+    invariant is_in_order(trains)
 
     history = histories.get(number) else panic("every key has a value")
     amended = amend_train(number, history) catch conflict {
