@@ -1,4 +1,6 @@
 // Works out the days on which each train runs, from its records in any order.
+part proofs/amendments
+
 import time { Date, DayNumber }
 import ./period { Period }
 import ./records { Record }
@@ -70,6 +72,16 @@ spec fn is_year(history: [Record], dates: Period) -> Bool {
   any record in history { record.kind == :train and record.period == dates }
 }
 
+spec fn are_the_years(history: [Record], years: [Period]) -> Bool {
+  every dates: Period { years.has(dates) == is_year(history, dates) }
+}
+
+spec fn are_apart(years: [Period]) -> Bool {
+  every j in 0..years.size {
+    every i in 0..j { years[i].last < years[j].first }
+  }
+}
+
 spec fn is_in_a_year(history: [Record], day: Int) -> Bool {
   any record in history {
     record.kind == :train and record.period.first <= day <= record.period.last
@@ -80,7 +92,10 @@ spec fn is_stray(history: [Record], day: Int) -> Bool {
   (any record in history { mentions(record, day) }) and not is_in_a_year(history, day)
 }
 
-spec fn overlap(a: Period, b: Period) -> Bool { a != b and a.first <= b.last and b.first <= a.last }
+// They're different periods that share a day, and `a` is the earlier.
+spec fn overlap(a: Period, b: Period) -> Bool {
+  (a.first < b.first or (a.first == b.first and a.last < b.last)) and b.first <= a.last
+}
 
 // One train's records really have this conflict.
 spec fn has_conflict(history: [Record], conflict: Conflict) -> Bool {
@@ -91,7 +106,24 @@ spec fn has_conflict(history: [Record], conflict: Conflict) -> Bool {
   }
 }
 
+// Which conflict is reported if a train has several. The lowest rank comes first.
+spec fn rank(conflict: Conflict) -> (Int, Int, Int, Int, Int) {
+  match conflict {
+    :overlapping_periods(a, b) => (0, b.first, b.last, a.first, a.last)
+    :no_train_record(day) => (1, day, 0, 0, 0)
+    :disputed_day(day) => (2, day, 0, 0, 0)
+  }
+}
+
+spec fn is_first_conflict(history: [Record], conflict: Conflict) -> Bool {
+  opaque
+  has_conflict(history, conflict) and every other: Conflict {
+    if has_conflict(history, other) { rank(conflict) <= rank(other) }
+  }
+}
+
 spec fn is_consistent(history: [Record]) -> Bool {
+  opaque
   every conflict: Conflict { not has_conflict(history, conflict) }
 }
 
@@ -154,7 +186,16 @@ fn running_days(history: [Record], dates: Period) -> List<Bool> {
     result.size == dates.size() and follows_issues(history, dates, result)
   }
 
-  claim if fails Conflict(conflict) { has_conflict(history, conflict) }
+  claim if succeeds {
+    every day in dates.first..dates.last + 1 { not is_disputed(history, day) }
+  }
+
+  claim if fails Conflict(conflict) {
+    conflict is :disputed_day(day)
+      and dates.has(day)
+      and is_disputed(history, day)
+      and every earlier in dates.first..day { not is_disputed(history, earlier) }
+  }
 
   var runs = List<Bool>()
   for day in dates.first..=dates.last {
@@ -166,23 +207,18 @@ fn running_days(history: [Record], dates: Period) -> List<Bool> {
 
 // The periods of a train's train records, in order. It has one for each timetable year.
 fn timetable_years(history: [Record]) -> List<Period> {
-  claim if succeeds {
-    every dates: Period { result.has(dates) == is_year(history, dates) }
-  }
-
-  claim if succeeds {
-    every j in 0..result.size {
-      every i in 0..j { result[i].last < result[j].first }
-    }
-  }
-
-  claim if fails Conflict(conflict) { has_conflict(history, conflict) }
+  claim if succeeds { are_the_years(history, result) and are_apart(result) }
+  claim if fails Conflict(conflict) { is_first_conflict(history, conflict) }
 
   var years = history.filter(record => record.kind == :train).map(record => record.period)
   years.sort_by(year => (year.first, year.last))
   years.dedup()
+  prove are_the_years(history, years)
   for at in 1..years.size {
+    invariant are_apart(years[..min(at, years.size)])
+
     if years[at].first <= years[at - 1].last {
+      proof first_overlap_is_reported(history, years, at)
       fail Conflict.overlapping_periods(years[at - 1], years[at])
     }
   }
@@ -210,7 +246,7 @@ fn first_stray_day(record: Record, years: [Period]) -> DayNumber? {
 }
 
 fn earliest_stray_day(history: [Record], years: [Period]) -> DayNumber? {
-  proved require every dates: Period { years.has(dates) == is_year(history, dates) }
+  proved require are_the_years(history, years)
   claim if result is some(day) { is_stray(history, day) }
   claim every day: DayNumber {
     if is_stray(history, day) { result is some(first) and first <= day }
@@ -267,20 +303,50 @@ fn amend_train(number: Int, history: [Record]) -> List<Train> {
 
   claim if succeeds { is_in_order(result) }
   claim if succeeds { is_consistent(history) }
-  claim if fails Conflict(conflict) { has_conflict(history, conflict) }
+  claim if fails Conflict(conflict) { is_first_conflict(history, conflict) }
 
   years = timetable_years(history)
-  if earliest_stray_day(history, years) is some(day) { fail Conflict.no_train_record(day) }
-
-  trains = years.map(year => Train { number, period: year, runs: running_days(history, year) })
-  prove every day: DayNumber { not is_disputed(history, day) }
-  prove every a: Period {
-    every b: Period {
-      not (is_year(history, a) and is_year(history, b) and overlap(a, b))
-    }
+  proof years_apart_never_overlap(history, years)
+  if earliest_stray_day(history, years) is some(day) {
+    proof first_stray_day_is_reported(history, day)
+    fail Conflict.no_train_record(day)
   }
 
+  var trains = List<Train>()
+  for at, year in years {
+    invariant trains.size == at
+    invariant every i in 0..at {
+      trains[i].number == number
+        and trains[i].period == years[i]
+        and follows_issues(history, years[i], trains[i].runs)
+    }
+
+    invariant every day: DayNumber {
+      if years[..at].any(earlier => earlier.has(day)) { not is_disputed(history, day) }
+    }
+
+    runs = running_days(history, year) catch conflict {
+      prove conflict is :disputed_day(day) and every earlier: DayNumber {
+        if earlier < day { not is_disputed(history, earlier) }
+      }
+
+      proof first_dispute_is_reported(history, conflict)
+      fail conflict
+    }
+
+    trains.push(Train { number, period: year, runs })
+  }
+
+  prove every day: DayNumber { not is_disputed(history, day) }
+  proof nothing_else_conflicts(history)
   trains
+}
+
+spec fn is_first_error(all_records: [Record], error: TrainError) -> Bool {
+  is_first_conflict(history_of(all_records, error.train), error.conflict)
+    and every record in all_records {
+      if record.train < error.train { is_consistent(history_of(all_records, record.train)) }
+    }
 }
 
 pub fn apply(all_records: [Record]) -> List<Train> {
@@ -305,12 +371,11 @@ pub fn apply(all_records: [Record]) -> List<Train> {
     every train in result { is_year(history_of(all_records, train.number), train.period) }
   }
 
-  // The records are refused just when a train's have a conflict, and the error names a real one.
+  // The records are refused just when a train's have a conflict, and the error names the first one
+  // of the lowest such train.
   claim succeeds
     == every record in all_records { is_consistent(history_of(all_records, record.train)) }
-  claim if fails TrainError(error) {
-    has_conflict(history_of(all_records, error.train), error.conflict)
-  }
+  claim if fails TrainError(error) { is_first_error(all_records, error) }
 
   histories = all_records.group_by(record => record.train)
   var trains = List<Train>()
@@ -324,9 +389,12 @@ pub fn apply(all_records: [Record]) -> List<Train> {
 
     invariant every train in trains { numbers[..at].has(train.number) }
     invariant is_in_order(trains)
+    invariant every done in numbers[..at] { is_consistent(history_of(all_records, done)) }
 
     history = histories.get(number) else panic("every key has a value")
+    prove history == history_of(all_records, number)
     amended = amend_train(number, history) catch conflict {
+      proof a_conflict_is_inconsistent(history, conflict)
       fail TrainError { train: number, conflict }
     }
 
@@ -338,4 +406,27 @@ pub fn apply(all_records: [Record]) -> List<Train> {
   }
 
   trains
+}
+
+// Records give the same trains, or the same error, in any order and however often each arrives.
+pub proof fn order_and_repeats_change_nothing(a: [Record], b: [Record]) {
+  require every record in a { b.has(record) }
+  require every record in b { a.has(record) }
+  claim if apply(a) returns trains { apply(b) == trains }
+  claim if apply(a) fails error { apply(b) fails other and other == error }
+
+  if apply(a) returns x and apply(b) returns y { only_one_list_is_right(a, b, x, y) }
+  prove every number: Int {
+    have_same_records(history_of(a, number), history_of(b, number))
+  }
+
+  prove every number: Int {
+    is_consistent(history_of(a, number)) == is_consistent(history_of(b, number))
+  } by {
+    conflicts_are_the_same(history_of(a, number), history_of(b, number))
+  }
+
+  if apply(a) fails TrainError(x) and apply(b) fails TrainError(y) {
+    only_one_error_is_right(a, b, x, y)
+  }
 }
