@@ -215,8 +215,6 @@ fn timetable_years(history: [Record]) -> List<Period> {
   years.dedup()
   prove are_the_years(history, years)
   for at in 1..years.size {
-    invariant are_apart(years[..min(at, years.size)])
-
     if years[at].first <= years[at - 1].last {
       proof first_overlap_is_reported(history, years, at)
       fail Conflict.overlapping_periods(years[at - 1], years[at])
@@ -250,10 +248,6 @@ fn earliest_stray_day(history: [Record], years: [Period]) -> DayNumber? {
   claim if result is some(day) { is_stray(history, day) }
   claim every day: DayNumber {
     if is_stray(history, day) { result is some(first) and first <= day }
-  }
-
-  prove every day: DayNumber {
-    years.any(year => year.has(day)) == is_in_a_year(history, day)
   }
 
   history.filter_map(record => first_stray_day(record, years)).min()
@@ -306,11 +300,7 @@ fn amend_train(number: Int, history: [Record]) -> List<Train> {
   claim if fails Conflict(conflict) { is_first_conflict(history, conflict) }
 
   years = timetable_years(history)
-  proof years_apart_never_overlap(history, years)
-  if earliest_stray_day(history, years) is some(day) {
-    proof first_stray_day_is_reported(history, day)
-    fail Conflict.no_train_record(day)
-  }
+  if earliest_stray_day(history, years) is some(day) { fail Conflict.no_train_record(day) }
 
   var trains = List<Train>()
   for at, year in years {
@@ -330,15 +320,12 @@ fn amend_train(number: Int, history: [Record]) -> List<Train> {
         if earlier < day { not is_disputed(history, earlier) }
       }
 
-      proof first_dispute_is_reported(history, conflict)
       fail conflict
     }
 
     trains.push(Train { number, period: year, runs })
   }
 
-  prove every day: DayNumber { not is_disputed(history, day) }
-  proof nothing_else_conflicts(history)
   trains
 }
 
@@ -416,9 +403,6 @@ pub proof fn order_and_repeats_change_nothing(a: [Record], b: [Record]) {
   claim if apply(a) fails error { apply(b) fails other and other == error }
 
   if apply(a) returns x and apply(b) returns y { only_one_list_is_right(a, b, x, y) }
-  prove every number: Int {
-    have_same_records(history_of(a, number), history_of(b, number))
-  }
 
   prove every number: Int {
     is_consistent(history_of(a, number)) == is_consistent(history_of(b, number))

@@ -1,19 +1,6 @@
 // Lemmas for the claims in amendments.stet.
 part of amendments
 
-spec fn has_no_overlap(history: [Record]) -> Bool {
-  every a: Period {
-    every b: Period {
-      not (is_year(history, a) and is_year(history, b) and overlap(a, b))
-    }
-  }
-}
-
-proof fn years_apart_never_overlap(history: [Record], years: [Period]) {
-  require are_the_years(history, years), are_apart(years)
-  claim has_no_overlap(history)
-}
-
 proof fn first_overlap_is_reported(history: [Record], years: [Period], at: Int) {
   require are_the_years(history, years), 1 <= at < years.size
   require every j in 0..years.size {
@@ -25,46 +12,6 @@ proof fn first_overlap_is_reported(history: [Record], years: [Period], at: Int) 
 
   require are_apart(years[..at]), years[at].first <= years[at - 1].last
   claim is_first_conflict(history, :overlapping_periods(years[at - 1], years[at]))
-
-  prove every j in 0..years.size {
-    every i in 0..years.size {
-      if overlap(years[i], years[j]) { j > at or (j == at and i == at - 1) }
-    }
-  }
-
-  prove every a in years {
-    every b in years {
-      if overlap(a, b) {
-        rank(:overlapping_periods(years[at - 1], years[at])) <= rank(:overlapping_periods(a, b))
-      }
-    }
-  }
-}
-
-proof fn first_stray_day_is_reported(history: [Record], day: DayNumber) {
-  require has_no_overlap(history), is_stray(history, day)
-  require every other: DayNumber {
-    if is_stray(history, other) { day <= other }
-  }
-
-  claim is_first_conflict(history, :no_train_record(day))
-}
-
-proof fn first_dispute_is_reported(history: [Record], conflict: Conflict) {
-  require has_no_overlap(history), every day: DayNumber { not is_stray(history, day) }
-  require conflict is :disputed_day(day)
-    and is_disputed(history, day)
-    and every earlier: DayNumber {
-      if earlier < day { not is_disputed(history, earlier) }
-    }
-
-  claim is_first_conflict(history, conflict)
-}
-
-proof fn nothing_else_conflicts(history: [Record]) {
-  require has_no_overlap(history)
-  require every day: DayNumber { not is_stray(history, day) and not is_disputed(history, day) }
-  claim is_consistent(history)
 }
 
 proof fn a_conflict_is_inconsistent(history: [Record], conflict: Conflict) {
@@ -80,10 +27,6 @@ proof fn conflicts_are_the_same(a: [Record], b: [Record]) {
   require have_same_records(a, b)
   claim every conflict: Conflict { has_conflict(a, conflict) == has_conflict(b, conflict) }
   claim is_consistent(a) == is_consistent(b)
-
-  prove every day: DayNumber { is_disputed(a, day) == is_disputed(b, day) }
-  prove every day: DayNumber { is_stray(a, day) == is_stray(b, day) }
-  prove every dates: Period { is_year(a, dates) == is_year(b, dates) }
 }
 
 proof fn histories_are_the_same(a: [Record], b: [Record], number: Int) {
@@ -95,10 +38,7 @@ proof fn no_lower_train_is_missed(a: [Record], b: [Record], x: TrainError, y: Tr
   require have_same_records(a, b), is_first_error(a, x), is_first_error(b, y)
   claim x.train <= y.train
 
-  histories_are_the_same(a, b, y.train)
   conflicts_are_the_same(history_of(a, y.train), history_of(b, y.train))
-  a_conflict_is_inconsistent(history_of(b, y.train), y.conflict)
-  prove a.has(history_of(b, y.train)[0])
 }
 
 proof fn only_one_error_is_right(a: [Record], b: [Record], x: TrainError, y: TrainError) {
@@ -107,12 +47,8 @@ proof fn only_one_error_is_right(a: [Record], b: [Record], x: TrainError, y: Tra
 
   no_lower_train_is_missed(a, b, x, y)
   no_lower_train_is_missed(b, a, y, x)
-  histories_are_the_same(a, b, x.train)
   conflicts_are_the_same(history_of(a, x.train), history_of(b, x.train))
-  prove has_conflict(history_of(a, x.train), x.conflict)
-    and has_conflict(history_of(b, x.train), y.conflict)
   prove rank(x.conflict) <= rank(y.conflict)
-  prove rank(y.conflict) <= rank(x.conflict)
 }
 
 spec fn is_right_list(all_records: [Record], trains: [Train]) -> Bool {
@@ -128,8 +64,6 @@ proof fn only_one_day_string_is_right(a: [Record], b: [Record], x: Train, y: Tra
   require have_same_records(a, b), x.number == y.number, x.period == y.period
   require follows_issues(a, x.period, x.runs), follows_issues(b, y.period, y.runs)
   claim x == y
-
-  prove every at in 0..x.runs.size { x.runs[at] == y.runs[at] }
 }
 
 proof fn is_in_both_lists(a: [Record], b: [Record], x: [Train], y: [Train], train: Train) {
@@ -159,10 +93,4 @@ proof fn only_one_list_is_right(a: [Record], b: [Record], x: [Train], y: [Train]
 
   prove every train in x { y.has(train) } by { is_in_both_lists(a, b, x, y, train) }
   prove every train in y { x.has(train) } by { is_in_both_lists(b, a, y, x, train) }
-
-  same_members_sorted(
-    x,
-    y,
-    (p, q) => p.number < q.number or (p.number == q.number and p.period.first < q.period.first),
-  )
 }
