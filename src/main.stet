@@ -75,6 +75,8 @@ fn read_holidays(file: cli.File?) -> Set<DayNumber> {
 }
 
 fn expand_notes(files: [cli.FileOrDash], holidays: Set<DayNumber>) -> List<Train> {
+  claim if succeeds { reader.expand never failed }
+
   var trains = List<Train>()
   read_files(files, line => {
     listed = records.parse_listed_note(line)
@@ -92,23 +94,43 @@ fn list_days(trains: [Train]) -> Text {
 }
 
 // Many trains run on the same days, and share one search.
-fn list_notes(trains: [Train], holidays: Set<DayNumber>) -> Text {
+fn describe_all(trains: [Train], holidays: Set<DayNumber>) -> List<Text> {
+  // Each train still gets the note that a search of its own would find.
+  claim result.size == trains.size
+  claim every at, train in trains {
+    result[at] == search.describe(Calendar(train.period, holidays), train.runs)
+  }
+
   schedules: List<(Period, List<Bool>)> =
     Set.of(trains.map(train => (train.period, train.runs))).keys()
   notes = Map.of_pairs(parallel.map(schedules, schedule => {
     (schedule, search.describe(Calendar(schedule.0, holidays), schedule.1))
   }))
 
-  trains
-    .map(train => {
-      note = notes.get((train.period, train.runs)) else panic("every train was described")
-      records.listing_line(train.number, train.period, note)
-    })
-    .join("")
+  trains.map(train => notes.get((train.period, train.runs)) else panic("every train was described"))
+}
+
+fn list_notes(trains: [Train], holidays: Set<DayNumber>) -> Text {
+  var listing = ""
+  for at, note in describe_all(trains, holidays) {
+    listing.add(records.listing_line(trains[at].number, trains[at].period, note))
+  }
+
+  listing
 }
 
 // Returns the whole output, so that nothing is printed if any of the input is refused.
 fn run(command: Command) -> Text {
+  claim never uses Stdout
+
+  // No line that's refused is passed over.
+  claim if succeeds {
+    records.parse_record never failed
+      and records.parse_holiday never failed
+      and records.parse_listed_note never failed
+      and amendments.apply never failed
+  }
+
   match command {
     :notes(input) => list_notes(read_trains(input.files), read_holidays(input.holidays))
     :days(input) => list_days(read_trains(input.files))
@@ -121,6 +143,10 @@ fn report(exit_code: u8, message: Str) -> u8 {
 }
 
 fn main() -> u8 {
+  claim before io.with_stdout(_) { run returned _ }
+  claim never uses Stdout except [io.with_stdout, cli.read, cli.report]  // cli prints --help.
+  claim if run failed _ { result != 0 }
+
   command = cli.read<Command>("daynotes") catch e { return cli.report(e) }
   output = run(command) catch e {
     return match e {
