@@ -38,6 +38,14 @@ fn day_in(dates: Period, number: DayNumber, holidays: Set<DayNumber>) -> Day {
 }
 
 pub fn Calendar.new(dates: Period, holidays: Set<DayNumber>) -> Calendar {
+  claim result.period == dates
+  claim every at, day in result.days {
+    day.date.day_number() == dates.first + at and day.is_holiday == holidays.has(dates.first + at)
+  }
+
+  // Day 4 is January 5, 1970, which was a Monday.
+  claim every at, day in result.days { day.weekday == (dates.first + at - 4).floor_mod(7) }
+
   days = List.filled_by(dates.size(), at => day_in(dates, dates.first + at, holidays))
   Calendar { period: dates, days }
 }

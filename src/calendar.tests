@@ -22,3 +22,14 @@ test "a date that occurs twice is spelled in full, with its year" {
   expect year.spell(366, previous: 365) == "December 10 2024"
   expect year.days.count(each_day => each_day.needs_year) == 10
 }
+
+test "just the dates that occur twice have a year, wherever a leap day falls" {
+  first = day(each("2023-02-20", "2023-12-25", "2024-02-20", "2099-02-20")) + each(0..14)
+  year = Calendar(Period { first, last: first + each(364..371) }, Set())
+  twins = year.days.group_by(each_day => (each_day.date.month, each_day.date.day))
+  for _, group in twins {
+    expect group.all(each_day => each_day.needs_year == (group.size > 1))
+  }
+
+  expect Set.of(year.days.map(each_day => each_day.full_name)).size == year.size()
+}

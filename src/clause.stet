@@ -21,9 +21,23 @@ pub const from_word = " from "
 pub const to_word = " to "
 pub const until_word = " until "
 
+pub spec fn lists(spans: [Span], at: Int) -> Bool {
+  any span in spans { span.first <= at <= span.last }
+}
+
+// What a clause means. Claims use this, so that a slip in `covers` can't change them too.
+pub spec fn Clause.runs_on(self, year: Calendar, at: Int) -> Bool {
+  is_regular = 0 <= at < year.days.size
+    and @span.first <= at <= @span.last
+    and @pattern.includes(year.days[at])
+  (is_regular and not lists(@except, at)) or lists(@also, at)
+}
+
 pub fn Clause.excepts(self, at: Int) -> Bool { @except.any(span => span.has(at)) }
 
 pub fn Clause.covers(self, year: Calendar, at: Size) -> Bool {
+  claim result == @runs_on(year, at)
+
   if @also.any(span => span.has(at)) { return true }
   @span.has(at) and @pattern.matches(year.days[at]) and not @excepts(at)
 }
@@ -43,16 +57,12 @@ fn first_streak(runs: [Bool], span: Span) -> Span {
   Span { first: span.first, last }
 }
 
-spec fn lists(spans: [Span], at: Int) -> Bool {
-  any span in spans { span.first <= at <= span.last }
-}
-
 // The dates or the range that a note has to list, to correct the pattern in this streak.
 fn corrections(year: Calendar, pattern: Pattern, streak: Span, is_running: Bool) -> List<Span> {
   require streak.last < year.size()
   claim every span in result { streak.first <= span.first and span.last <= streak.last }
   claim every at in streak.first..streak.last + 1 {
-    if pattern.matches(year.days[at]) != is_running { lists(result, at) }
+    if pattern.includes(year.days[at]) != is_running { lists(result, at) }
   }
 
   var wrong_days = List<Span>()
@@ -70,7 +80,12 @@ fn corrections(year: Calendar, pattern: Pattern, streak: Span, is_running: Bool)
 pub fn fit(year: Calendar, runs: [Bool], pattern: Pattern, span: Span) -> Clause {
   require runs.size == year.size(), span.last < runs.size
   claim every at in 0..runs.size {
-    result.covers(year, at) == (runs[at] and span.first <= at <= span.last)
+    result.runs_on(year, at) == (runs[at] and span.first <= at <= span.last)
+  }
+
+  // Someone who only reads the lists isn't misled either.
+  claim every at in 0..runs.size {
+    if lists(result.except, at) { not runs[at] }
   }
 
   var except = List<Span>(), also = List<Span>(), next = span.first

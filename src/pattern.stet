@@ -37,7 +37,19 @@ fn has_weekday(weekdays: WeekdaySet, weekday: Int) -> Bool {
   (weekdays & only(weekday.floor_mod(7))) != 0
 }
 
+// What a pattern means. Claims use this, so that a slip in `matches` can't change them too.
+pub spec fn Pattern.includes(self, day: Day) -> Bool {
+  is_its_weekday = (@weekdays >> day.weekday) % 2 == 1
+  match @holidays {
+    :ignored => is_its_weekday
+    :included => is_its_weekday or day.is_holiday
+    :excluded => is_its_weekday and not day.is_holiday
+  }
+}
+
 pub fn Pattern.matches(self, day: Day) -> Bool {
+  claim result == @includes(day)
+
   if day.is_holiday and @holidays != :ignored { return @holidays == :included }
   (@weekdays & only(day.weekday)) != 0
 }

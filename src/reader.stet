@@ -104,10 +104,23 @@ fn read_clause(text: Str, year: Calendar) -> Clause {
   Clause { pattern: weekly, span, except: read_list(except, year), also: read_list(also, year) }
 }
 
-// Returns an item for each day of the period, which is true if the note has the train run.
-pub fn expand(note: Str, year: Calendar) -> List<Bool> {
-  if note == clause.no_running_days { return List.filled(year.size(), false) }
-  clauses = note.split_text(clause.clause_separator).map(text => read_clause(text, year))
+spec fn has_train(clauses: [Clause], year: Calendar, at: Int) -> Bool {
+  any part in clauses { part.runs_on(year, at) }
+}
+
+spec fn is_contradicted(clauses: [Clause], year: Calendar, at: Int) -> Bool {
+  has_train(clauses, year, at) and any part in clauses {
+    clause.lists(part.except, at) and not clause.lists(part.also, at)
+  }
+}
+
+fn covered_days(clauses: [Clause], year: Calendar) -> List<Bool> {
+  claim fails == any at in 0..year.size() { is_contradicted(clauses, year, at) }
+  claim if succeeds {
+    result.size == year.size()
+      and every at, is_running in result { is_running == has_train(clauses, year, at) }
+  }
+
   var runs = List<Bool>()
   for at in 0..year.size() {
     is_running = clauses.any(part => part.covers(year, at))
@@ -121,4 +134,10 @@ pub fn expand(note: Str, year: Calendar) -> List<Bool> {
   }
 
   runs
+}
+
+// Returns an item for each day of the period, which is true if the note has the train run.
+pub fn expand(note: Str, year: Calendar) -> List<Bool> {
+  if note == clause.no_running_days { return List.filled(year.size(), false) }
+  covered_days(note.split_text(clause.clause_separator).map(text => read_clause(text, year)), year)
 }
