@@ -6,6 +6,8 @@ import os
 import random
 import subprocess
 
+from plain_reader import read_note
+
 rng = random.Random(1)
 dates = [datetime.date(2023, 12, 10) + datetime.timedelta(days) for days in range(371)]
 holidays = set(rng.sample(dates, 13))
@@ -54,3 +56,10 @@ assert run("days", "a", "b", "c") == "".join(expected), "the amended days are wr
 notes = run("notes", "--holidays", "holidays", "a", "b", "c")
 assert run("notes", "--holidays", "holidays", "c", "b", "a") == notes, "the files' order mattered"
 assert run("expand", "--holidays", "holidays", stdin=notes) == "".join(expected), "a note is wrong"
+
+days_by_note = {}
+for line, wanted in zip(notes.splitlines(), expected, strict=True):
+    note = line[29:]
+    if note not in days_by_note:
+        days_by_note[note] = read_note(note, dates, holidays)
+    assert f"{line[:29]}{days_by_note[note]}\n" == wanted, f"{line} doesn't mean what it should"
