@@ -1,5 +1,6 @@
 // A slow, plain version of the search, written from README.md's "Which note is chosen". It writes
-// out every clause that's considered, and shares no code with the program.
+// out every clause that's considered, and shares no code with the program. A second version, at the
+// end, is for whole years, and is itself compared with the first.
 import time { Date, month_names }
 
 pub data ModelDay { date: Date, is_holiday: Bool, runs: Bool }
@@ -175,4 +176,70 @@ pub fn model_note(days: [ModelDay]) -> Text {
   }
 
   best[0]
+}
+
+// A lower limit on a clause's size, as its span grows by a day at a time. It only counts the first
+// mistake in each streak, and the first time that such a date's month is named.
+type Floor { size: Int, is_streak_counted: Bool = false, month: Int = 0 }
+
+fn Floor.add_day(edit self, days: [ModelDay], at: Int, is_match: Bool) {
+  if at > 0 and days[at].runs != days[at - 1].runs { @is_streak_counted = false }
+  if is_match == days[at].runs or @is_streak_counted { return }
+  date = days[at].date
+  @size += if date.day < 10 { ", 9".size } else { ", 10".size }
+  if date.month != @month { @size += month_names[date.month - 1].size + 1 }
+  @is_streak_counted = true
+  @month = date.month
+}
+
+fn keep_better(edit best: Text, floor: Int, note: Str) {
+  expect floor <= note.size
+  if note.size < best.size or (note.size == best.size and note < best) { best = note }
+}
+
+// The same as model_note, and fast enough for a whole year. It still compares notes that it has
+// written out, but skips those whose Floor is already longer than the best so far.
+pub fn bounded_model_note(days: [ModelDay]) -> Text {
+  running = List.filled_by(days.size, at => at).filter(at => days[at].runs)
+  if running.is_empty() { return "never" }
+  patterns = model_patterns(days)
+
+  // rest[at] is what follows a clause that ends on that day.
+  var rest = List.filled(days.size, Text()), best = ""
+  for i, start in reverse running {
+    best = dates_text(days, [start]) + rest[start]
+    var list = Floor { size: -", ".size }
+    for last in start..days.size {
+      list.add_day(days, last, false)
+      floor = list.size + rest[last].size
+      if not days[last].runs or floor > best.size { continue }
+      listed = running.filter(at => start <= at <= last)
+      keep_better(edit best, floor, dates_text(days, listed) + rest[last])
+    }
+
+    for (name, matches) in patterns {
+      var firsts = [start].filter(at => matches[at])
+      if i == 0 { firsts.push(0) }
+      for first in firsts {
+        var clause = Floor { size: name.size + if first > 0 { " from May 1".size } else { 0 } }
+        for last in first..days.size {
+          clause.add_day(days, last, matches[last])
+          if clause.size > best.size { break }
+          is_at_end = last == days.size - 1
+          floor = clause.size + if is_at_end { 0 } else { " to 9".size + rest[last].size }
+          if floor > best.size or not (is_at_end or (days[last].runs and matches[last])) {
+            continue
+          }
+
+          keep_better(edit best, floor, clause_text(days, name, matches, first, last) + rest[last])
+        }
+      }
+    }
+
+    if i > 0 {
+      for at in running[i - 1]..start { rest[at] = "; {best}" }
+    }
+  }
+
+  best
 }

@@ -1,7 +1,7 @@
 import random
 import time { Date, DayNumber }
 import ./helpers { dates, day }
-import ./model { ModelDay, model_note }
+import ./model { ModelDay, bounded_model_note, model_note }
 import ./period { Period }
 
 fn year_2025() -> Calendar {
@@ -70,13 +70,18 @@ test "a note has a year where a date occurs twice" {
   expect reworded(note, long_year) == note
 }
 
-fn expect_model_agrees(year: Calendar, runs: [Bool]) {
-  days = List.filled_by(runs.size, at => {
+fn model_days(year: Calendar, runs: [Bool]) -> List<ModelDay> {
+  List.filled_by(runs.size, at => {
     date = Date.from_day_number(year.period.first + at)
     ModelDay { date, is_holiday: year.days[at].is_holiday, runs: runs[at] }
   })
+}
 
-  expect describe(year, runs) == model_note(days)
+fn expect_model_agrees(year: Calendar, runs: [Bool]) {
+  days = model_days(year, runs)
+  note = model_note(days)
+  expect describe(year, runs) == note
+  expect bounded_model_note(days) == note
 }
 
 // Up to three seasons, each with a weekly pattern of its own, and then some days changed.
@@ -117,6 +122,51 @@ test "the note is the model's, where dates occur twice" {
   long_year = Calendar(dates("2023-12-10", "2024-12-14"), Set())
   runs = List.filled_by(371, at => (at < 8 or at >= 363) and rng.chance(0.6))
   expect_model_agrees(long_year, runs)
+}
+
+// A timetable year, which may have 53 weeks or no holidays, or else a year from any day.
+fn random_year(edit rng: random.Rng) -> Calendar {
+  if rng.chance(0.3) { return year_2025() }
+  first = day("2023-12-10") + if rng.chance(0.5) { 0 } else { rng.below(800) }
+  size = if rng.chance(0.5) { 371 } else { rng.between(364, 371) }
+  holidays =
+    List.filled_by(if rng.chance(0.2) { 0 } else { 13 }, _ => DayNumber(first + rng.below(size)))
+  Calendar(Period { first, last: first + size - 1 }, Set.of(holidays))
+}
+
+test "the note is the model's, over a whole year" {
+  set_time_limit(120s)
+  var rng = random.new(each(0..40))
+  year = random_year(edit rng)
+  runs = random_runs(year, edit rng, changes: rng.choice([0, 2, 6, 20]) else 0)
+  expect describe(year, runs) == bounded_model_note(model_days(year, runs))
+}
+
+test "the note is the model's, for a year with many seasons, closures and weeks of extra service" {
+  set_time_limit(120s)
+  var rng = random.new(each(0..40))
+  year = random_year(edit rng)
+  var runs = random_runs(year, edit rng, changes: 0)
+  for _ in 0..rng.between(1, 8) {
+    weekly = rng.choice([
+      no_days,
+      Pattern { weekdays: 127 },
+      Pattern { weekdays: u8(rng.below(128)) },
+    ]) else no_days
+    first = rng.below(runs.size)
+    size = rng.between(3, rng.choice([10, 40, 120]) else 3)
+    for at in first..min(first + size, runs.size) { runs[at] = weekly.matches(year.days[at]) }
+  }
+
+  expect describe(year, runs) == bounded_model_note(model_days(year, runs))
+}
+
+test "the note is the model's, for a year of random days" {
+  set_time_limit(120s)
+  var rng = random.new(1)
+  year = random_year(edit rng)
+  runs = List.filled_by(year.size(), _ => rng.chance(0.5))
+  expect describe(year, runs) == bounded_model_note(model_days(year, runs))
 }
 
 test "a whole year's note expands to its days" {
