@@ -161,6 +161,15 @@ test "the note is the model's, for a year with many seasons, closures and weeks 
   expect describe(year, runs) == bounded_model_note(model_days(year, runs))
 }
 
+test "the note is the model's, for one pattern with dozens of exceptions" {
+  set_time_limit(120s)
+  var rng = random.new(each(0..2))
+  year = year_2025()
+  runs =
+    reader.expand(each("workdays", "daily"), year).map(is_running => is_running and rng.chance(0.9))
+  expect describe(year, runs) == bounded_model_note(model_days(year, runs))
+}
+
 test "the note is the model's, for a year of random days" {
   set_time_limit(120s)
   var rng = random.new(1)
@@ -185,6 +194,17 @@ test "the size that the search measured is the size of the note that it wrote" {
   var search = Search(year, runs)
   search.measure_notes()
   expect search.prefixes[runs.size].size == search.write_note().size + clause.clause_separator.size
+}
+
+test "every span of the longest year is measured as it's written" {
+  year = Calendar(dates("2023-12-10", "2024-12-14"), Set())
+  for first in 0..year.size() {
+    for last in first..year.size() {
+      daily = clause.Clause { pattern: Pattern { weekdays: 127 }, span: Span { first, last } }
+      expect "daily".size + opening_size(year, first) + closing_size(year, first, last)
+        == daily.text(year).size
+    }
+  }
 }
 
 test "a clause is measured without the month that its span doesn't repeat" {
