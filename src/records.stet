@@ -83,7 +83,38 @@ fn read_marks(line: [u8], size: Size) -> List<Bool> {
   digits.map(digit => digit == '1')
 }
 
+// The record's layout, as README.md gives it. It doesn't use the Fields, so it checks them too.
+spec fn is_written_as(line: [u8], record: Record) -> Bool {
+  if line.size < 38 { return false }
+  days = line[38..].trim_end()
+  line[0] == match record.kind {
+    :train => 'T'
+    :add => 'A'
+    :cancel => 'C'
+  }
+    and line[1] == ' '
+    and line[8] == ' '
+    and line[15] == ' '
+    and line[26] == ' '
+    and line[37] == ' '
+    and line[2..8].trim().parse_digits(10) == record.train
+    and line[9..15].trim().parse_digits(10) == record.issue
+    and Date.parse(line[16..26]) is some(first)
+    and first.day_number() == record.period.first
+    and Date.parse(line[27..37]) is some(last)
+    and last.day_number() == record.period.last
+    and days.size == record.marks.size
+    and every at, is_marked in record.marks {
+      days[at] == if is_marked { '1' } else { '0' }
+    }
+}
+
 pub fn parse_record(line: [u8]) -> Record {
+  claim if succeeds { is_written_as(line, result) }
+  claim every record: Record {
+    if is_written_as(line, record) { succeeds }
+  }
+
   letter = kind_field.read(line)[0]
   kind = Kind.all.first_where(each_kind => each_kind.letter == letter)
     else fail kind_field.problem("has to be T, A or C")
