@@ -25,6 +25,7 @@
   that overlap without being the same are refused.
 - An amendment's period needn't be its train's, but a day that it marks outside all of the train's
   periods is refused.
+- Lines end with LF or CR LF. One that goes on after a CR is refused, even if it's a comment.
 - The first problem stops the run, and no train is printed.
 - `days` prints a listing and not a train record, so that its output can't be fed back in and hide
   an earlier issue that arrives late.

@@ -46,8 +46,10 @@ fn read_file(path: Path?, handle: fn([u8]) fails BadLine) {
   var line_number = 0
   io.reader_or_stdin(path).each_line(line => {
     line_number += 1
-    if records.is_blank_or_comment(line) { return }
-    handle(line) catch e {
+    {
+      records.check_line_ending(line)
+      if not records.is_blank_or_comment(line) { handle(line) }
+    } catch e {
       source = if path is some(named) { "{named}" } else { "standard input" }
       fail InputError { source, line_number, message: e.message }
     }

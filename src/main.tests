@@ -59,6 +59,17 @@ test "a file from Windows is read" with scenarios {
   })
 }
 
+test "a line that ends with a bare CR is refused, and doesn't hide the lines after it"
+    with scenarios {
+  with_tool(() => {
+    complaint = "a line has to end with LF or CR LF, and not with CR alone"
+    write_file("commented", "# Issue 2\r" + second_issue)
+    expect run_command("days trains commented") == refusal(1, "commented:1: {complaint}")
+    write_file("one_line", "2025-05-01\r2025-05-08\r")
+    expect run_command("notes --holidays one_line trains") == refusal(1, "one_line:1: {complaint}")
+  })
+}
+
 test "bad input is named, and nothing else is printed" with scenarios {
   with_tool(() => {
     write_file("bad", "# A comment counts as a line\nC   9512      2 2025-05-08 2025-05-09 1\n")
