@@ -44,6 +44,13 @@ test "days applies amendments, whatever order the files are in" with scenarios {
   })
 }
 
+test "every file is read, however many there are" with scenarios {
+  with_tool(() => {
+    write_file("empty", "")
+    expect run_command("days trains {"empty ".repeat(50)}second third").stdout == amended_days
+  })
+}
+
 test "standard input is read for a dash, or if there are no files" with scenarios {
   with_tool(() => {
     expect run_command("days trains - second", input: third_issue).stdout == amended_days
@@ -92,6 +99,14 @@ test "expand turns notes into day strings" with scenarios {
     expect run_command("expand notes") == CommandResult { stdout: amended_days }
     expect run_command("expand --holidays holidays", input: "     1 2025-05-05 2025-05-11 workdays")
       == CommandResult { stdout: "     1 2025-05-05 2025-05-11 1110100\n" }
+  })
+}
+
+test "expand keeps its input's order" with scenarios {
+  with_tool(() => {
+    input = "     2 2025-05-05 2025-05-06 daily\n     1 2025-05-05 2025-05-06 May 6\n"
+    expect run_command("expand", input: input).stdout
+      == "     2 2025-05-05 2025-05-06 11\n     1 2025-05-05 2025-05-06 01\n"
   })
 }
 

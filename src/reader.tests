@@ -35,14 +35,16 @@ test "a note that can't be understood is refused" {
   expect in_fortnight("April 31") == `"April 31" isn't a day from 2025-04-28 to 2025-05-11`
   expect in_fortnight("May 1 2024") == `"May 1 2024" isn't a day from 2025-04-28 to 2025-05-11`
   expect in_fortnight("daily from May 6 to 2") == `"May 6 to 2" ends before it starts`
+  expect in_fortnight("May 6 to 5") == `"May 6 to 5" ends before it starts`
   expect in_fortnight("weekdays until May 2; weekends from May 3, except April 30")
     == `"April 30" is an exception in one clause, but runs in another`
 }
 
 test "a note about holidays is refused if the period has none" {
   week = Calendar(dates("2025-05-05", "2025-05-11"), Set.of([day("2024-05-08")]))
-  expect days_or_problem("workdays", week)
-    == `"workdays" needs --holidays, with the holidays from 2025-05-05 to 2025-05-11`
+  name = each("workdays", "holidays", "Sundays and holidays", "daily but not holidays")
+  expect days_or_problem(name, week)
+    == "\"{name}\" needs --holidays, with the holidays from 2025-05-05 to 2025-05-11"
 }
 
 test "a date that occurs twice needs its year" {
@@ -51,4 +53,22 @@ test "a date that occurs twice needs its year" {
     == `"December 12" occurs twice in the period, so it needs a year`
   expect days_or_problem("December 11 2023", year) == "01" + "0".repeat(369)
   expect days_or_problem("December 9, 13 to 14", year) == "0".repeat(365) + "100011"
+}
+
+test "any four of a note's words are read or refused, without a panic" {
+  words = [
+    "", "daily", "May 6", "5", "April", " ", ", ", "; ", " from ", " to ", " until ", ", except ",
+    ", also ",
+  ]
+  year = Calendar(dates("2025-04-28", "2025-05-11"), Set())
+  for a in words {
+    for b in words {
+      for c in words {
+        for d in words {
+          outcome = days_or_problem("{a}{b}{c}{d}", year)
+          expect outcome.starts_with(`"`) or outcome.size == 14
+        }
+      }
+    }
+  }
 }

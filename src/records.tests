@@ -1,4 +1,4 @@
-import ./helpers { dates, marks }
+import ./helpers { dates, day, marks }
 
 fn problem_in(line: Str) -> Text {
   _ = parse_record(line) catch e { return e.message }
@@ -45,4 +45,31 @@ test problem_in {
 test "a record that's cut off anywhere is refused" {
   line = "T   9512     17 2025-05-05 2025-05-11 1111100"
   expect parse_record(line[..each(0..line.size)]) fails BadLine { .. }
+}
+
+test "a listed note is refused if any byte before the note is damaged" {
+  var line = copy "  9512 2025-05-05 2025-05-11 weekdays".bytes
+  expect parse_listed_note(line)
+    == ListedNote { train: 9512, period: dates("2025-05-05", "2025-05-11"), note: "weekdays" }
+  line[each(0..29)] = 'x'
+  expect parse_listed_note(line) fails BadLine { .. }
+}
+
+test "a listed note has to be UTF-8" {
+  line = concat(["  9512 2025-05-05 2025-05-11 weekdays", [0xff]])
+  expect parse_listed_note(line) fails BadLine { message: "the note isn't UTF-8" }
+}
+
+test "a holiday's date is a whole word" {
+  expect parse_holiday("  2025-05-08 Victory Day") == day("2025-05-08")
+  expect parse_holiday(each("2025-05-081", "2025-05-08,2025-05-09", "2025-5-8")) fails BadLine {
+    ..,
+  }
+}
+
+test is_blank_or_comment {
+  ""                         => true
+  " \t"                      => true
+  "# Issue 2"                => true
+  "2025-05-08 # Victory Day" => false
 }

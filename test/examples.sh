@@ -18,3 +18,11 @@ diff days expanded
 
 days=$(echo '  9512 2025-05-05 2025-05-18 weekdays, except May 9' | "$PROGRAM" expand)
 test "$days" = '  9512 2025-05-05 2025-05-18 11110001111100'
+
+# Output that's lost isn't reported as a success.
+if [ -w /dev/full ]; then
+  status=0
+  "$PROGRAM" days "$examples/trains.txt" > /dev/full 2> message || status=$?
+  test "$status" = 3
+  grep -q 'the output is incomplete' message
+fi
