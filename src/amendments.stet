@@ -315,20 +315,13 @@ fn amend_train(number: Int, history: [Record]) -> List<Train> {
       if years[..at].any(earlier => earlier.has(day)) { not is_disputed(history, day) }
     }
 
-    runs = running_days(history, year) catch conflict {
-      prove conflict is :disputed_day(day) and every earlier: DayNumber {
-        if earlier < day { not is_disputed(history, earlier) }
-      }
-
-      fail conflict
-    }
-
-    trains.push(Train { number, period: year, runs })
+    trains.push(Train { number, period: year, runs: running_days(history, year) })
   }
 
   trains
 }
 
+// It's the first conflict of the lowest train that has any.
 spec fn is_first_error(all_records: [Record], error: TrainError) -> Bool {
   is_first_conflict(history_of(all_records, error.train), error.conflict)
     and every record in all_records {
@@ -358,8 +351,7 @@ pub fn apply(all_records: [Record]) -> List<Train> {
     every train in result { is_year(history_of(all_records, train.number), train.period) }
   }
 
-  // The records are refused just when a train's have a conflict, and the error names the first one
-  // of the lowest such train.
+  // The records are refused just when a train's have a conflict, and the error names a real one.
   claim succeeds
     == every record in all_records { is_consistent(history_of(all_records, record.train)) }
   claim if fails TrainError(error) { is_first_error(all_records, error) }

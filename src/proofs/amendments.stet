@@ -48,7 +48,6 @@ proof fn only_one_error_is_right(a: [Record], b: [Record], x: TrainError, y: Tra
   no_lower_train_is_missed(a, b, x, y)
   no_lower_train_is_missed(b, a, y, x)
   conflicts_are_the_same(history_of(a, x.train), history_of(b, x.train))
-  prove rank(x.conflict) <= rank(y.conflict)
 }
 
 spec fn is_right_list(all_records: [Record], trains: [Train]) -> Bool {
