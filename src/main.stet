@@ -127,9 +127,11 @@ fn run(command: Command) -> Text {
 
   // No line that's refused is passed over.
   claim if succeeds {
-    records.parse_record never failed
+    records.check_line_ending never failed
+      and records.parse_record never failed
       and records.parse_holiday never failed
       and records.parse_listed_note never failed
+      and expand_notes never failed
       and amendments.apply never failed
   }
 
