@@ -20,7 +20,8 @@ train runs in a short note. It also reads such notes back into day strings.
 | `expand [--holidays FILE] [FILE...]` | lines as `notes` prints them | its day string |
 
 With no file, or for `-`, it reads standard input. It exits with 1 if the input is refused, 2 for a
-wrong command line or a file that can't be read, and 3 if the output couldn't be written.
+wrong command line or a file that can't be read, and 3 if the output couldn't be written. A closed
+pipe, as with `| head`, ends it quietly with 141.
 
 ## Input
 
@@ -68,19 +69,40 @@ considered are all those in which:
 
 ## What's proved, and what isn't
 
-**Proved,** for records that have been read and aren't refused:
+**Proved,** about records and amendments:
+- A line is read as a record just when it has the layout above, and the record has what's in its
+  columns.
+- Records are refused just when a train has overlapping periods, an amended day outside its periods,
+  or a day on which its highest issue contradicts itself. The error names a conflict that's there.
+- Otherwise, each train and period that has a train record is listed once, by number and then by
+  period, and no other is. Every day that a record mentions is in one of its train's periods.
 - Each day of each train follows the highest issue that mentions it, among that train's records.
-- The decision about a day doesn't depend on the order of the records, or on repeats.
-- Every day that a record mentions is in the period of a train in the result, so none is dropped.
-- A clause that's fitted to a span covers exactly the running days in it. This is about the clause's
-  pattern and lists, before they're put into words.
+- Records give the same list of trains, or the same error, in any order and however often each arrives.
+- If a record, a holiday, a note or a set of amendments is refused, no train is printed and the exit
+  code isn't 0.
+
+These start from a line and end at the list of trains. Splitting files into lines, skipping comments,
+collecting the records and printing the list are only tested. If several lines are damaged, the one
+that's named does depend on their order.
+
+**Proved,** about notes before they're put into words, and after they've been read:
+- Each day of a period has the right date and weekday, and is a holiday just if it's among those read.
+- A clause that's fitted to a span covers exactly the running days in it, and excepts no running day.
+- `expand` has a train run on just the days that a clause covers. It refuses clauses that it has
+  read just when one excepts a day, without adding it back, that another covers.
+- Trains that share a search each get the note that a search of their own would find.
 
 **Checked on every call:** each finished note is read back by the code that `expand` uses, and the
-program stops without printing if its days differ.
+program stops without printing if its days differ. That this never happens is only tested.
 
-**Only tested:** that the note is the shortest and how ties go, against a slow model that writes out
-every clause, on short or sparse day strings; that patterns and dates mean what their words say;
-reading and printing lines; and which input is refused.
+**Only tested:**
+- That a note's words mean its days. The check above shares its names for days and patterns with the
+  writer, so test/plain_reader.py reads notes by other means: those of 20,000 trains, and of every
+  pattern and 150 mixed trains in each of ten whole years.
+- That the note is the shortest, and how ties go. A model that writes out every clause checks short or
+  sparse day strings. One that skips clauses that are sure to be too long checks 85 whole years, with
+  holidays, seasons and exceptions.
+- Reading holiday files and the words of a note, the text of messages, and which exit code is given.
 
 On four cores, 20,000 trains took from 2 seconds, when most shared their days with others, to about
 25 seconds, when most had seasons or exceptions of their own.
