@@ -156,3 +156,13 @@ test "trains share a note only if their periods are the same too" with scenarios
       == ["weekdays", "Tue-Sat", "weekdays"]
   })
 }
+
+test "a timetable year's holidays can come in a file for each calendar year" with scenarios {
+  with_tool(() => {
+    write_file("2024", "2024-12-26\n")
+    write_file("2025", "2025-01-01\n")
+    input = "     1 2024-12-26 2025-01-02 workdays\n"
+    expect run_command("expand --holidays 2024 --holidays 2025", input: input)
+      == CommandResult { stdout: "     1 2024-12-26 2025-01-02 01001101\n" }
+  })
+}
