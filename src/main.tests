@@ -1,4 +1,5 @@
 // These tests run the real main on a simulated machine.
+import random
 import server/scenarios { CommandResult, run_command, write_file }
 
 const trains = """
@@ -164,5 +165,42 @@ test "a timetable year's holidays can come in a file for each calendar year" wit
     input = "     1 2024-12-26 2025-01-02 workdays\n"
     expect run_command("expand --holidays 2024 --holidays 2025", input: input)
       == CommandResult { stdout: "     1 2024-12-26 2025-01-02 01001101\n" }
+  })
+}
+
+type FileNumber = Int where 0 <= it < 3
+
+// Deals the lines among three files, and returns the files' names.
+fn deal(kind: Str, lines: [Text], places: [FileNumber]) -> List<Text> {
+  List.filled_by(3, file => {
+    var contents = ""
+    for at, line in lines {
+      if places[at] == file { contents.add("{line}\n") }
+    }
+
+    write_file("{kind}{file}", contents)
+    "{kind}{file}"
+  })
+}
+
+test "every line counts, however the input is split among files and whatever their order" (
+  holiday_places: [FileNumber; 3],
+  record_places: [FileNumber; 4],
+  seed: u16,
+) with scenarios {
+  with_tool(() => {
+    // The note is "workdays" only if all three holidays and all three cancellations are read.
+    days_off = ["2025-04-29", "2025-05-01", "2025-05-07"].map(date => "{date}")
+    input = days_off.map(date => "C      1      2 {date} {date} 1")
+      + ["T      1      1 2025-04-28 2025-05-11 11111001111100"]
+    var options = deal("holidays", days_off, holiday_places).map(name => "--holidays {name}")
+    var arguments = options + deal("records", input, record_places), rng = random.new(seed)
+    rng.shuffle(edit options)
+    rng.shuffle(edit arguments)
+
+    note = "     1 2025-04-28 2025-05-11 workdays\n"
+    expect run_command("notes {arguments.join(" ")}") == CommandResult { stdout: note }
+    expect run_command("expand {options.join(" ")}", input: note)
+      == CommandResult { stdout: "     1 2025-04-28 2025-05-11 10101001101100\n" }
   })
 }
