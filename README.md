@@ -15,9 +15,9 @@ train runs in a short note. It also reads such notes back into day strings.
 
 | Command | Reads | Prints for each train |
 |-|-|-|
-| `notes [--holidays FILE] [FILE...]` | records | its note |
+| `notes [--holidays FILE]... [FILE...]` | records | its note |
 | `days [FILE...]` | records | its day string |
-| `expand [--holidays FILE] [FILE...]` | lines as `notes` prints them | its day string |
+| `expand [--holidays FILE]... [FILE...]` | lines as `notes` prints them | its day string |
 
 With no file, or for `-`, it reads standard input. It exits with 1 if the input is refused, 2 for a
 wrong command line or a file that can't be read, and 3 if the output couldn't be written. A closed
@@ -37,8 +37,9 @@ pipe, as with `| head`, ends it quietly with 141.
 | 39 on | a 0 or a 1 for each day of that period |
 
 On each day, the highest issue that mentions the day decides. A holiday file has a YYYY-MM-DD date on
-each line, which a name may follow. **Give `expand` the same holidays that `notes` had.** Blank lines
-and lines that begin with `#` are skipped in every file.
+each line, which a name may follow. Repeat `--holidays` to use several files, such as one for each
+calendar year. **Give `expand` the same holidays that `notes` had.** Blank lines and lines that begin
+with `#` are skipped in every file.
 
 ## Notes
 

@@ -23,13 +23,13 @@ data RecordFiles {
 }
 
 data NotesOptions {
-  holidays: cli.File?,  // holidays that notes may refer to, one YYYY-MM-DD on each line
+  holidays: List<cli.File>,  // holidays that notes may refer to, one YYYY-MM-DD on each line
   // train records and amendments, in any order (default: standard input)
   files: List<cli.FileOrDash>,
 }
 
 data ExpandOptions {
-  holidays: cli.File?,          // the holidays that the notes were made with
+  holidays: List<cli.File>,     // the holidays that the notes were made with
   files: List<cli.FileOrDash>,  // lists of notes (default: standard input)
 }
 
@@ -67,10 +67,10 @@ fn read_trains(files: [cli.FileOrDash]) -> List<Train> {
   amendments.apply(input)
 }
 
-fn read_holidays(file: cli.File?) -> Set<DayNumber> {
+fn read_holidays(files: [cli.File]) -> Set<DayNumber> {
   var holidays = Set<DayNumber>()
-  if file is some(named) {
-    read_file(named.path(), line => { holidays.add(records.parse_holiday(line)) })
+  for file in files {
+    read_file(file.path(), line => { holidays.add(records.parse_holiday(line)) })
   }
 
   holidays
