@@ -67,6 +67,15 @@ test "a holiday's date is a whole word" {
   }
 }
 
+test "a second date on a holiday's line isn't taken for its name" {
+  line = each(
+    "2024-12-24 - 2024-12-26 Christmas",
+    "2025-05-01 2025-05-08",
+    "2024-12-26 St Stephen's Day2025-01-01 New Year's Day",
+  )
+  expect parse_holiday(line) fails BadLine { .. }
+}
+
 test is_blank_or_comment {
   ""                         => true
   " \t"                      => true
