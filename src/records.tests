@@ -76,6 +76,24 @@ test "a second date on a holiday's line isn't taken for its name" {
   expect parse_holiday(line) fails BadLine { .. }
 }
 
+table Piece | text: Str {
+  space     | " "
+  tab       | "\t"
+  dash      | "-"
+  name      | "Den vítězství"
+  year      | "1945"
+  date      | "2025-12-24"
+}
+
+test "a holiday's line is read just when no date on it would be lost" (pieces: List<Piece>) {
+  line = "2025-05-08 " + pieces.map(piece => piece.text).join("")
+  if pieces.has(:date) {
+    expect parse_holiday(line) fails BadLine { .. }
+  } else {
+    expect parse_holiday(line) == day("2025-05-08")
+  }
+}
+
 test is_blank_or_comment {
   ""                         => true
   " \t"                      => true
