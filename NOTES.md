@@ -26,6 +26,8 @@
 - An amendment's period needn't be its train's, but a day that it marks outside all of the train's
   periods is refused.
 - Lines end with LF or CR LF. One that goes on after a CR is refused, even if it's a comment.
+- A holiday's line that has a second YYYY-MM-DD date is refused, even if that's meant as part of its
+  name. Anything else after the date is the name, so `2024-12-24 to 26` is one holiday.
 - The first problem stops the run, and no train is printed.
 - `days` prints a listing and not a train record, so that its output can't be fed back in and hide
   an earlier issue that arrives late.

@@ -28,11 +28,13 @@ pub type BadLine { pub message: Text }
 // Columns are counted from 1, as they are in README.md and in an editor.
 data Field { name: Str, column: Size, width: Size } where column >= 1
 
+const date_width = "YYYY-MM-DD".size
+
 const kind_field = Field { name: "the kind", column: 1, width: 1 }
 const train_field = Field { name: "the train number", column: 3, width: 6 }
 const issue_field = Field { name: "the issue number", column: 10, width: 6 }
-const first_field = Field { name: "the first day", column: 17, width: 10 }
-const last_field = Field { name: "the last day", column: 28, width: 10 }
+const first_field = Field { name: "the first day", column: 17, width: date_width }
+const last_field = Field { name: "the last day", column: 28, width: date_width }
 const day_string_offset = 38
 
 const listed_train_field = Field { ..train_field, column: 1 }
@@ -135,6 +137,14 @@ pub fn parse_listed_note(line: [u8]) -> ListedNote {
 pub fn parse_holiday(line: [u8]) -> DayNumber {
   date = Date.parse(line.words().first() else "")
     else fail BadLine { message: "a holiday has to begin with a date, as YYYY-MM-DD" }
+
+  // A range of dates, or two lines that ran together, would pass for one holiday and its name.
+  for end in date_width..=line.size {
+    if Date.parse(line[end - date_width..end]) is some(other) and other != date {
+      fail BadLine { message: "{other} is a second date, and each holiday needs a line of its own" }
+    }
+  }
+
   date.day_number()
 }
 
