@@ -79,8 +79,8 @@ considered are all those in which:
   period, and no other is. Every day that a record mentions is in one of its train's periods.
 - Each day of each train follows the highest issue that mentions it, among that train's records.
 - Records give the same list of trains, or the same error, in any order and however often each arrives.
-- If a record, a holiday, a note or a set of amendments is refused, no train is printed and the exit
-  code isn't 0.
+- If a record, a holiday, a note or a set of amendments is refused, or opening or reading a file
+  fails, no train is printed and the exit code isn't 0.
 
 These start from a line and end at the list of trains. Splitting files into lines, skipping comments,
 collecting the records and printing the list are only tested. If several lines are damaged, the one

@@ -135,6 +135,11 @@ fn run(command: Command) -> Text {
       and amendments.apply never failed
   }
 
+  // Nor is a file that can't be opened, or read to its end.
+  claim if succeeds {
+    io.reader_or_stdin never failed and io.Reader.each_line never failed
+  }
+
   match command {
     :notes(input) => list_notes(read_trains(input.files), read_holidays(input.holidays))
     :days(input) => list_days(read_trains(input.files))

@@ -138,6 +138,13 @@ fn covered_days(clauses: [Clause], year: Calendar) -> List<Bool> {
 
 // Returns an item for each day of the period, which is true if the note has the train run.
 pub fn expand(note: Str, year: Calendar) -> List<Bool> {
+  claim if succeeds and note == "never" { result.size == year.size() and not result.has(true) }
+
+  // No clause that's refused is passed over, and the days are those that the clauses cover.
+  claim if succeeds and note != "never" {
+    read_clause never failed and covered_days(year: year) returned result
+  }
+
   if note == clause.no_running_days { return List.filled(year.size(), false) }
   covered_days(note.split_text(clause.clause_separator).map(text => read_clause(text, year)), year)
 }

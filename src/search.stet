@@ -172,7 +172,7 @@ fn reads_back(note: Str, year: Calendar, runs: [Bool]) -> Bool {
 // A wrong note could strand passengers, so each one is read back before it's used.
 pub fn describe(year: Calendar, runs: [Bool]) -> Text {
   require runs.size == year.size()
-  claim reads_back(result, year, runs)
+  claim reader.expand(result, year) == runs
 
   note = shortest_note(year, runs)
   if not reads_back(note, year, runs) { panic("a note doesn't expand to its running days") }
