@@ -9,14 +9,24 @@
   files or be a guess, so the input is refused until a later issue settles that day.
 - **Does a reissued train record replace earlier amendments?** Here it does, since it speaks for
   every day of its period, so an amendment with a lower issue number has no effect.
+- **Should a list of notes carry its holidays?** Here it doesn't. Given other holidays than `notes`
+  had, `expand` prints other days with no warning, unless the period is left with none. A header line
+  with the holidays would let it check, but would change the output's format.
+- **Should a last line without a line ending be refused?** Here it's read, as files written by hand
+  often have one. So a note that's cut off, as from `until June 30` to `until June 3`, expands to other
+  days with no warning. A record that's cut off is refused.
+- **Should `expand` refuse two notes that disagree about one train?** Here it reads each line alone
+  and prints both, so that two versions can be compared. Notes have no issue number to decide by, so
+  the alternative is to refuse them, as with records that contradict each other.
 
 ## Rules that must always hold
-1. A note expands to exactly the days that it was made from.
+1. With the same holidays, a note expands to exactly the days that it was made from.
 2. On each day, the highest issue that mentions the day decides whether the train runs.
 3. The order of the files and lines makes no difference, and nor does a record that arrives twice.
 4. No description that's considered is shorter than the note, and a tie always goes the same way.
-5. Input that's damaged or contradicts itself is refused, and nothing is printed for it. No
-   amendment is dropped for want of a train or a day to apply it to.
+5. Input that's damaged or contradicts itself is refused, and nothing is printed for it, but see the
+   last two questions above. No amendment is dropped for want of a train or a day to apply it to.
+6. Every file that's named is read to its end, or else nothing is printed.
 
 ## Other rules
 - `notes` and `days` list trains by number, and then by period. `expand` keeps its input's order.

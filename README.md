@@ -82,9 +82,10 @@ considered are all those in which:
 - If a record, a holiday, a note or a set of amendments is refused, or opening or reading a file
   fails, no train is printed and the exit code isn't 0.
 
-These start from a line and end at the list of trains. Splitting files into lines, skipping comments,
-collecting the records and printing the list are only tested. If several lines are damaged, the one
-that's named does depend on their order.
+These start from a line and end at the list of trains. That every named file is read is only tested,
+and so are splitting it into lines, skipping comments, collecting the records and printing the list.
+So is the limit of 371 days, which the claims take from the code. If several lines are damaged, the
+one that's named does depend on their order.
 
 **Proved,** about notes before they're put into words, and after they've been read:
 - Each day of a period has the right date and weekday, and is a holiday just if it's among those read.
@@ -103,6 +104,7 @@ program stops without printing if its days differ. That this never happens is on
 - That the note is the shortest, and how ties go. A model that writes out every clause checks short or
   sparse day strings. One that skips clauses that are sure to be too long checks 85 whole years, with
   holidays, seasons and exceptions.
+- That the commands pass on the holidays that were supplied, and print each note beside its own train.
 - Reading holiday files and the words of a note, the text of messages, and which exit code is given.
 
 On four cores, 20,000 trains took from 2 seconds, when most shared their days with others, to about
