@@ -1,23 +1,12 @@
 # Notes
 
 ## Open questions
-- **What is the real record layout?** SPEC.md gives none, so README.md defines one. Only
-  src/records.stet knows its columns.
-- **Does "weekdays" include holidays?** Here it's every Monday to Friday, and "workdays" is Monday
-  to Friday without the supplied holidays. Notes are in English, like the one in SPEC.md.
-- **What if one issue both adds and cancels a day?** Any choice would depend on the order of the
-  files or be a guess, so the input is refused until a later issue settles that day.
-- **Does a reissued train record replace earlier amendments?** Here it does, since it speaks for
-  every day of its period, so an amendment with a lower issue number has no effect.
 - **Should a list of notes carry its holidays?** Here it doesn't. Given other holidays than `notes`
   had, `expand` prints other days with no warning, unless the period is left with none. A header line
   with the holidays would let it check, but would change the output's format.
 - **Should a last line without a line ending be refused?** Here it's read, as files written by hand
   often have one. So a note that's cut off, as from `until June 30` to `until June 3`, expands to other
   days with no warning. A record that's cut off is refused.
-- **Should `expand` refuse two notes that disagree about one train?** Here it reads each line alone
-  and prints both, so that two versions can be compared. Notes have no issue number to decide by, so
-  the alternative is to refuse them, as with records that contradict each other.
 
 ## Rules that must always hold
 1. With the same holidays, a note expands to exactly the days that it was made from.
@@ -25,7 +14,7 @@
 3. The order of the files and lines makes no difference, and nor does a record that arrives twice.
 4. No description that's considered is shorter than the note, and a tie always goes the same way.
 5. Input that's damaged or contradicts itself is refused, and nothing is printed for it, but see the
-   last two questions above. No amendment is dropped for want of a train or a day to apply it to.
+   last question above. No amendment is dropped for want of a train or a day to apply it to.
 6. Every file that's named is read to its end, or else nothing is printed.
 
 ## Other rules
@@ -33,6 +22,8 @@
 - Numbers may be padded with spaces or zeros, so 009512 and 9512 are one train.
 - A train may have train records for several periods, and gets a line for each. Two such periods
   that overlap without being the same are refused.
+- An issue that both adds and cancels a day is refused until a later issue settles that day.
+- A reissued train record speaks for every day of its period, so it replaces lower issues.
 - An amendment's period needn't be its train's, but a day that it marks outside all of the train's
   periods is refused.
 - Lines end with LF or CR LF. One that goes on after a CR is refused, even if it's a comment.
@@ -41,6 +32,8 @@
 - The first problem stops the run, and no train is printed.
 - `days` prints a listing and not a train record, so that its output can't be fed back in and hide
   an earlier issue that arrives late.
+- "weekdays" is every Monday to Friday, holidays included. "workdays" leaves the holidays out.
+- Two notes for one train aren't a contradiction, and `expand` prints both.
 - `expand` refuses a note that mentions holidays if none was supplied in its period.
 - `expand` accepts notes that `notes` wouldn't write, such as `Mon-Fri` or clauses that overlap. In
   one clause, "also" overrides "except". A day that one clause excepts and another covers is refused.
