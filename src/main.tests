@@ -204,3 +204,24 @@ test "every line counts, however the input is split among files and whatever the
       == CommandResult { stdout: "     1 2025-04-28 2025-05-11 10101001101100\n" }
   })
 }
+
+const holidays_2026 = "2026-11-17\n2026-12-24 Christmas Eve\n2026-12-25\n2026-12-26\n"
+const holidays_2027 = "2027-01-01 New Year\n2027-03-26\n2027-03-29\n"
+
+fn with_two_years(scene: fn()) {
+  with_tool(() => {
+    write_file("2026", holidays_2026)
+    write_file("2027", holidays_2027)
+    scene()
+  })
+}
+
+test "a train doesn't run at Christmas because expand was given only next year's holidays"
+    with scenarios {
+  with_two_years(() => {
+    input = "T   9520      1 2026-12-21 2027-01-03 11100001111000\n"
+    notes = run_command("notes --holidays 2026 --holidays 2027", input: input).stdout
+    expect run_command("expand --holidays 2027", input: notes)
+      == refusal(1, "standard input:1: 2026-12-24 is a holiday on this line, but not in --holidays")
+  })
+}
