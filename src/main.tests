@@ -1,6 +1,8 @@
 // These tests run the real main on a simulated machine.
 import random
+import time { Date }
 import server/scenarios { CommandResult, run_command, write_file }
+import ./helpers { day }
 
 const trains = """
   # Three weeks in May
@@ -223,5 +225,59 @@ test "a train doesn't run at Christmas because expand was given only next year's
     notes = run_command("notes --holidays 2026 --holidays 2027", input: input).stdout
     expect run_command("expand --holidays 2027", input: notes)
       == refusal(1, "standard input:1: 2026-12-24 is a holiday on this line, but not in --holidays")
+  })
+}
+
+// Days are counted from Monday 2026-12-21. There are few of them, so that periods often overlap or
+// are the same, and holidays fall on their ends.
+type Offset = Int where 0 <= it < 16
+type Offsets = List<Offset> where it.size <= 5
+type Week = u8 where it < 128
+type Ends = Int where 0 <= it < 4
+data DrawnTrain { ends: Ends, week: Week, on_holidays: Bool?, exception: Offset? }
+type DrawnTrains = List<DrawnTrain> where it.size <= 4
+
+fn date_at(offset: Int) -> Date { Date.from_day_number(day("2026-12-21") + offset) }
+
+fn holiday_file(offsets: [Offset]) -> Text { offsets.map(offset => "{date_at(offset)}\n").join("") }
+
+// Two trains that are sure to be there run on workdays, and until a day that has two digits.
+fn write_timetable(drawn: [DrawnTrain], days_off: [Offset]) {
+  workdays = DrawnTrain { ends: 0, week: 0b001_1111, on_holidays: false, exception: none }
+  var input = "T 999999      1 2027-06-01 2027-06-14 11111111110000\n"
+  for number, train in [workdays] + drawn {
+    (first, last) = [(0, 13), (0, 15), (3, 13), (4, 10)][train.ends]
+    input.add("T {number.zero_pad(6)}      1 {date_at(first)} {date_at(last)} ")
+    for at in first..=last {
+      var is_running = (train.week >> (at % 7)) % 2 == 1
+      if days_off.has(at) and train.on_holidays is some(runs) { is_running = runs }
+      input.add(if is_running != (train.exception == at) { "1" } else { "0" })
+    }
+
+    input.add("\n")
+  }
+
+  write_file("timetable", input)
+  write_file("days_off", holiday_file(days_off))
+}
+
+test "a list of notes expands to its records' days, or is refused for having other holidays" (
+  drawn: DrawnTrains,
+  days_off: Offsets,
+  others: Offsets,
+) with scenarios {
+  with_tool(() => {
+    write_timetable(drawn, days_off)
+    days = CommandResult { stdout: run_command("days timetable").stdout }
+    notes = run_command("notes --holidays days_off timetable").stdout
+    expect days.stdout.lines().size == drawn.size + 2
+    expect run_command("expand", input: notes) == days
+    expect run_command("expand --holidays days_off", input: notes) == days
+
+    write_file("others", holiday_file(others))
+    for options in ["--holidays others", "--holidays days_off --holidays others"] {
+      outcome = run_command("expand {options}", input: notes)
+      expect outcome == days or (outcome.exit_code == 1 and outcome.stdout == "")
+    }
   })
 }
