@@ -3,12 +3,13 @@ import cli
 import io
 import parallel
 import system
-import time { DayNumber }
+import time { Date, DayNumber }
 import ./amendments { Train, TrainError }
 import ./calendar { Calendar }
+import ./headers { Disagreement }
 import ./period { Period }
 import ./reader
-import ./records { BadLine, Record }
+import ./records { BadLine, Header, Record }
 import ./search
 
 // Applies amendments to train records, and describes each train's running days in a short note.
@@ -29,7 +30,7 @@ data NotesOptions {
 }
 
 data ExpandOptions {
-  holidays: List<cli.File>,     // the holidays that the notes were made with
+  holidays: List<cli.File>,     // holidays for periods that no list gives them for
   files: List<cli.FileOrDash>,  // lists of notes (default: standard input)
 }
 
@@ -38,53 +39,92 @@ NotesOptions is cli.Cli { holidays as "--holidays FILE", files as "FILE" }
 ExpandOptions is cli.Cli { holidays as "--holidays FILE", files as "FILE" }
 RecordFiles is cli.Cli { files as "FILE" }
 
+data Place { source: Text, line_number: Int }
+
+Place is Shown {
+  fn text(self) -> Text { "{@source}:{@line_number}" }
+}
+
 // A BadLine, with the place where it was found.
-data InputError { source: Text, line_number: Int, message: Text }
+data InputError { place: Place, message: Text }
 
 // Passes on each line that isn't blank or a comment.
-fn read_file(path: Path?, handle: fn([u8]) fails BadLine) {
-  var line_number = 0
+fn read_file(path: Path?, handle: fn([u8], Place) fails BadLine) {
+  source = if path is some(named) { "{named}" } else { "standard input" }
+  var place = Place { source, line_number: 0 }
   io.reader_or_stdin(path).each_line(line => {
-    line_number += 1
+    place.line_number += 1
     {
       records.check_line_ending(line)
-      if not records.is_blank_or_comment(line) { handle(line) }
+      if not records.is_blank_or_comment(line) { handle(line, place) }
     } catch e {
-      source = if path is some(named) { "{named}" } else { "standard input" }
-      fail InputError { source, line_number, message: e.message }
+      fail InputError { place, message: e.message }
     }
   })
 }
 
-fn read_files(files: [cli.FileOrDash], handle: fn([u8]) fails BadLine) {
+fn read_files(files: [cli.FileOrDash], handle: fn([u8], Place) fails BadLine) {
   if files.is_empty() { read_file(none, handle) }
   for file in files { read_file(file.path(), handle) }
 }
 
 fn read_trains(files: [cli.FileOrDash]) -> List<Train> {
   var input = List<Record>()
-  read_files(files, line => input.push(records.parse_record(line)))
+  read_files(files, (line, _) => input.push(records.parse_record(line)))
   amendments.apply(input)
 }
 
 fn read_holidays(files: [cli.File]) -> Set<DayNumber> {
   var holidays = Set<DayNumber>()
   for file in files {
-    read_file(file.path(), line => { holidays.add(records.parse_holiday(line)) })
+    read_file(file.path(), (line, _) => { holidays.add(records.parse_holiday(line)) })
   }
 
   holidays
 }
 
-fn expand_notes(files: [cli.FileOrDash], holidays: Set<DayNumber>) -> List<Train> {
+fn explain(conflict: Disagreement, all_headers: [Header], places: [Place]) -> InputError {
+  date = Date.from_day_number(conflict.day)
+  other = if conflict.other is some(at) { "at {places[at]}" } else { "in --holidays" }
+  message = if all_headers[conflict.at].holidays.has(conflict.day) {
+    "{date} is a holiday on this line, but not {other}"
+  } else {
+    "{date} is a holiday {other}, but not on this line"
+  }
+
+  InputError { place: places[conflict.at], message }
+}
+
+fn expand_notes(input: ExpandOptions) -> List<Train> {
   claim if succeeds { reader.expand never failed }
 
-  var trains = List<Train>()
-  read_files(files, line => {
-    listed = records.parse_listed_note(line)
-    runs = reader.expand(listed.note, Calendar(listed.period, holidays))
-    trains.push(Train { number: listed.train, period: listed.period, runs })
+  supplied = if input.holidays.is_empty() { none } else { some(read_holidays(input.holidays)) }
+
+  // A header may come after its notes, so none of them is expanded until every file has been read.
+  var all_headers = List<Header>(), header_places = List<Place>(), notes = List<(List<u8>, Place)>()
+  read_files(input.files, (line, place) => {
+    if records.is_header(line) {
+      all_headers.push(records.parse_header(line))
+      header_places.push(place)
+    } else {
+      notes.push((line, place))
+    }
   })
+
+  holidays = headers.settle(all_headers, supplied) catch conflict {
+    fail explain(conflict, all_headers, header_places)
+  }
+
+  var trains = List<Train>()
+  for (line, place) in notes {
+    {
+      listed = records.parse_listed_note(line)
+      runs = reader.expand(listed.note, holidays.calendar(listed.period))
+      trains.push(Train { number: listed.train, period: listed.period, runs })
+    } catch e {
+      fail InputError { place, message: e.message }
+    }
+  }
 
   trains
 }
@@ -131,6 +171,8 @@ fn run(command: Command) -> Text {
       and records.parse_record never failed
       and records.parse_holiday never failed
       and records.parse_listed_note never failed
+      and records.parse_header never failed
+      and headers.settle never failed
       and expand_notes never failed
       and amendments.apply never failed
   }
@@ -143,7 +185,7 @@ fn run(command: Command) -> Text {
   match command {
     :notes(input) => list_notes(read_trains(input.files), read_holidays(input.holidays))
     :days(input) => list_days(read_trains(input.files))
-    :expand(input) => list_days(expand_notes(input.files, read_holidays(input.holidays)))
+    :expand(input) => list_days(expand_notes(input))
   }
 }
 
@@ -159,7 +201,7 @@ fn main() -> u8 {
   command = cli.read<Command>("daynotes") catch e { return cli.report(e) }
   output = run(command) catch e {
     return match e {
-      InputError(bad) => report(1, "{bad.source}:{bad.line_number}: {bad.message}")
+      InputError(bad) => report(1, "{bad.place}: {bad.message}")
       TrainError(conflict) => report(1, "{conflict}")
       io.Error(unreadable) => report(2, unreadable.unquoted())
     }

@@ -228,6 +228,87 @@ test "a train doesn't run at Christmas because expand was given only next year's
   })
 }
 
+const christmas =
+  "     = 2026-12-21 2027-01-03 holidays: 2026-12-24, 2026-12-25, 2026-12-26, 2027-01-01\n"
+
+const easter = "     = 2027-03-22 2027-04-04 holidays: 2027-03-26, 2027-03-29\n"
+const workdays_note = "  9520 2026-12-21 2027-01-03 workdays\n"
+const weekdays_note = "  9512 2026-12-21 2027-01-03 weekdays\n"
+
+test "a header counts wherever it stands, and may be repeated" with scenarios {
+  with_tool(() => {
+    write_file("a", workdays_note + "   671 2027-03-22 2027-04-04 weekends and holidays\n")
+    write_file("b", "{easter}{christmas}{christmas}# the end")
+    for files in ["a b", "b a"] {
+      expect run_command("expand {files}") == CommandResult {
+        stdout: "  9520 2026-12-21 2027-01-03 11100001111000\n   671 2027-03-22 2027-04-04 00001111000011\n",
+      }
+    }
+  })
+}
+
+test "a header is only for the notes that have exactly its period" with scenarios {
+  with_two_years(() => {
+    expect run_command("expand", input: christmas + "  9520 2026-12-21 2026-12-27 workdays\n")
+      == refusal(
+        1,
+        `standard input:2: "workdays" needs --holidays, with the holidays from 2026-12-21 to 2026-12-27`,
+      )
+
+    input = christmas
+      + workdays_note
+      + "  9520 2026-12-21 2027-01-03 weekdays\n   671 2027-03-22 2027-04-04 workdays\n"
+    stdout = """
+        9520 2026-12-21 2027-01-03 11100001111000
+        9520 2026-12-21 2027-01-03 11111001111100
+         671 2027-03-22 2027-04-04 11110000111100
+
+      """
+    expect run_command("expand --holidays 2026 --holidays 2027", input: input)
+      == CommandResult { stdout }
+  })
+}
+
+test "--holidays has to agree with a header, even one that no note needs" with scenarios {
+  with_two_years(() => {
+    write_file("empty", "")
+    write_file("more", "2027-01-02\n2026-12-31\n")
+    for note in [workdays_note, weekdays_note, ""] {
+      write_file("list", christmas + note)
+      for name in ["2027", "empty"] {
+        expect run_command("expand --holidays {name} list")
+          == refusal(1, "list:1: 2026-12-24 is a holiday on this line, but not in --holidays")
+      }
+
+      expect run_command("expand --holidays 2026 --holidays more list")
+        == refusal(1, "list:1: 2026-12-31 is a holiday in --holidays, but not on this line")
+    }
+  })
+}
+
+test "two headers for one period have to agree, even if no note needs them" with scenarios {
+  with_tool(() => {
+    shorter = christmas.replace(" 2026-12-26,", "")
+    expect run_command("expand", input: christmas + workdays_note + shorter + weekdays_note)
+      == refusal(
+        1,
+        "standard input:3: 2026-12-26 is a holiday at standard input:1, but not on this line",
+      )
+
+    write_file("a", easter + shorter)
+    write_file("b", christmas)
+    expect run_command("expand a b")
+      == refusal(1, "b:1: 2026-12-26 is a holiday on this line, but not at a:2")
+  })
+}
+
+test "a damaged header is refused, even if no note needs it" with scenarios {
+  with_tool(() => {
+    expect run_command("expand", input: christmas.replace("01-01", "01-04") + weekdays_note)
+      == refusal(1, "standard input:1: 2027-01-04 isn't a day from 2026-12-21 to 2027-01-03")
+  })
+}
+
 // Days are counted from Monday 2026-12-21. There are few of them, so that periods often overlap or
 // are the same, and holidays fall on their ends.
 type Offset = Int where 0 <= it < 16

@@ -5,6 +5,10 @@
 // A listing, which is what the program prints, has no kind or issue:
 //
 //       9512 2025-05-05 2025-05-11 weekdays
+//
+// In a list of notes, a header gives the holidays of the notes that have its period:
+//
+//          = 2025-05-01 2025-05-11 holidays: 2025-05-01, 2025-05-08
 import time { Date, DayNumber }
 import ./period { Period, max_days }
 
@@ -22,6 +26,8 @@ pub data Record { kind: Kind, train: Number, issue: Number, period: Period, mark
   where marks.size == period.size()
 
 pub data ListedNote { train: Number, period: Period, note: Str }
+
+pub data Header { period: Period, holidays: Set<DayNumber> }
 
 pub type BadLine { pub message: Text }
 
@@ -41,6 +47,11 @@ const listed_train_field = Field { ..train_field, column: 1 }
 const listed_first_field = Field { ..first_field, column: 8 }
 const listed_last_field = Field { ..last_field, column: 19 }
 const note_offset = 29
+
+const header_field = Field { ..listed_train_field, name: "the =" }
+const header_mark = "     ="
+const header_label = "holidays:"
+const header_separator = ", "
 
 fn Field.problem(self, problem: Str) -> BadLine {
   BadLine { message: "column {@column}: {@name} {problem}" }
@@ -131,6 +142,29 @@ pub fn parse_listed_note(line: [u8]) -> ListedNote {
   dates = read_period(line, listed_first_field, listed_last_field)
   note = line[note_offset..].trim().utf8() else fail BadLine { message: "the note isn't UTF-8" }
   ListedNote { train, period: dates, note }
+}
+
+pub fn is_header(line: [u8]) -> Bool { line.starts_with(header_mark) }
+
+pub fn parse_header(line: [u8]) -> Header {
+  _ = header_field.read(line)
+  dates = read_period(line, listed_first_field, listed_last_field)
+  list = line[note_offset..].trim().strip_prefix(header_label)?.trim().utf8_lossy()
+    else fail BadLine { message: "column {note_offset + 1}: expected \"{header_label}\"" }
+  if list.is_empty() { fail BadLine { message: "the line lists no holidays" } }
+
+  var holidays = Set<DayNumber>()
+  for text in list.split_text(header_separator) {
+    date = Date.parse(text)
+      else fail BadLine { message: "\"{text}\" has to be a date, as YYYY-MM-DD" }
+    if not dates.has(date.day_number()) {
+      fail BadLine { message: "{date} isn't a day from {dates}" }
+    }
+
+    holidays.add(date.day_number())
+  }
+
+  Header { period: dates, holidays }
 }
 
 // The date may be followed by the holiday's name, in any encoding.

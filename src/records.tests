@@ -100,3 +100,37 @@ test is_blank_or_comment {
   "# Issue 2"                => true
   "2025-05-08 # Victory Day" => false
 }
+
+test "a header is refused if any of its bytes is damaged" {
+  var line = copy "     = 2025-05-01 2025-05-08 holidays: 2025-05-01, 2025-05-08".bytes
+  expect is_header(line)
+  expect parse_header(line) == Header {
+    period: dates("2025-05-01", "2025-05-08"),
+    holidays: Set.of([day("2025-05-01"), day("2025-05-08")]),
+  }
+
+  line[each(0..line.size)] = each(u8('x'), 0xff)
+  if is_header(line) {
+    expect parse_header(line) fails BadLine { .. }
+  } else {
+    expect parse_listed_note(line) fails BadLine { .. }
+  }
+}
+
+fn problem_in_header(rest: Str) -> Text {
+  _ = parse_header("     = 2025-05-01 2025-05-08 {rest}") catch e { return e.message }
+  "none"
+}
+
+test problem_in_header {
+  "holidays: 2025-05-08, 2025-05-01, 2025-05-08  " => "none"
+  "2025-05-01"                                     => `column 30: expected "holidays:"`
+  "holidays:"                                      => "the line lists no holidays"
+  "holidays:  "                                    => "the line lists no holidays"
+  "holidays: 2025-05-0"                            => `"2025-05-0" has to be a date, as YYYY-MM-DD`
+  "holidays: 2025-05-01,"                          => `"2025-05-01," has to be a date, as YYYY-MM-DD`
+  "holidays: 2025-05-01, , 2025-05-08"             => `"" has to be a date, as YYYY-MM-DD`
+  "holidays: 2025-05-01 2025-05-08"                => `"2025-05-01 2025-05-08" has to be a date, as YYYY-MM-DD`
+  "holidays: 2025-04-30"                           => "2025-04-30 isn't a day from 2025-05-01 to 2025-05-08"
+  "holidays: 2025-05-01, 2025-05-09"               => "2025-05-09 isn't a day from 2025-05-01 to 2025-05-08"
+}
