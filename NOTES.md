@@ -1,17 +1,17 @@
 # Notes
 
 ## Open questions
-- **Should a list of notes carry its holidays?** Here it doesn't. Given other holidays than `notes`
-  had, `expand` prints other days with no warning, unless the period is left with none. A header line
-  with the holidays would let it check, but would change the output's format.
 - **Should a last line without a line ending be refused?** Here it's read, as files written by hand
   often have one. So a note that's cut off, as from `until June 30` to `until June 3`, expands to other
   days with no warning. A record that's cut off is refused.
 
 ## Rules that must always hold
-1. With the same holidays, a note expands to exactly the days that it was made from.
+1. A note expands to exactly the days that it was made from. Whatever `notes` prints, `expand` alone
+   turns into what `days` prints for the same records. With any `--holidays`, it prints the same or
+   refuses.
 2. On each day, the highest issue that mentions the day decides whether the train runs.
-3. The order of the files and lines makes no difference, and nor does a record that arrives twice.
+3. The order of the files and lines never changes a train's days or its note, or the days that a note
+   expands to. Nor does a record that arrives twice.
 4. No description that's considered is shorter than the note, and a tie always goes the same way.
 5. Input that's damaged or contradicts itself is refused, and nothing is printed for it, but see the
    last question above. No amendment is dropped for want of a train or a day to apply it to.
@@ -29,11 +29,15 @@
 - Lines end with LF or CR LF. One that goes on after a CR is refused, even if it's a comment.
 - A holiday's line that has a second YYYY-MM-DD date is refused, even if that's meant as part of its
   name. Anything else after the date is the name, so `2024-12-24 to 26` is one holiday.
-- The first problem stops the run, and no train is printed.
+- The first problem stops the run, and no train is printed. `expand` reads every file and checks the
+  headers before it looks at any note.
 - `days` prints a listing and not a train record, so that its output can't be fed back in and hide
   an earlier issue that arrives late.
 - "weekdays" is every Monday to Friday, holidays included. "workdays" leaves the holidays out.
 - Two notes for one train aren't a contradiction, and `expand` prints both.
-- `expand` refuses a note that mentions holidays if none was supplied in its period.
+- `expand` refuses a note that mentions holidays if its period has no header and no supplied holiday.
+- A header's dates may be in any order, or repeated. Headers for different periods aren't compared,
+  even if those overlap.
+- `--holidays` with an empty file says that there are no holidays, so it differs from every header.
 - `expand` accepts notes that `notes` wouldn't write, such as `Mon-Fri` or clauses that overlap. In
   one clause, "also" overrides "except". A day that one clause excepts and another covers is refused.

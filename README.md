@@ -6,6 +6,7 @@ train runs in a short note. It also reads such notes back into day strings.
     $ stet build -o tmp/daynotes && PATH=$PWD/tmp:$PATH
     $ cd examples
     $ daynotes notes --holidays holidays.txt amendments.txt trains.txt
+         = 2024-12-15 2025-12-13 holidays: 2024-12-24, 2024-12-25, 2024-12-26, 2025-01-01, …
        671 2024-12-15 2025-12-13 daily, except December 24, 25, 31
       9512 2024-12-15 2025-12-13 weekdays until June 30, except May 9
       9520 2024-12-15 2025-12-13 workdays, except July 1 to August 29, also May 10
@@ -15,7 +16,7 @@ train runs in a short note. It also reads such notes back into day strings.
 
 | Command | Reads | Prints for each train |
 |-|-|-|
-| `notes [--holidays FILE]... [FILE...]` | records | its note |
+| `notes [--holidays FILE]... [FILE...]` | records | its note, after the list's headers |
 | `days [FILE...]` | records | its day string |
 | `expand [--holidays FILE]... [FILE...]` | lines as `notes` prints them | its day string |
 
@@ -38,8 +39,28 @@ pipe, as with `| head`, ends it quietly with 141.
 
 On each day, the highest issue that mentions the day decides. A holiday file has a YYYY-MM-DD date on
 each line, which a name may follow. Repeat `--holidays` to use several files, such as one for each
-calendar year. **Give `expand` the same holidays that `notes` had.** Blank lines and lines that begin
-with `#` are skipped in every file.
+calendar year. Blank lines and lines that begin with `#` are skipped in every file.
+
+## Lists of notes
+
+         = 2026-12-21 2027-01-03 holidays: 2026-12-24, 2026-12-25, 2026-12-26, 2027-01-01
+      9520 2026-12-21 2027-01-03 workdays
+
+A list carries its holidays in headers, which have `=` in column 6.
+
+- `notes` prints a header for each period in which a note mentions holidays, as `workdays` does too.
+  It has every supplied holiday in that period, once and in order. The headers come before all trains,
+  by first day and then by last day.
+- `expand` uses a header for every note with exactly its period, wherever it stands in any of the
+  input, and then needs no `--holidays`. It prints nothing for the header.
+- If `--holidays` is given too, its dates in a header's period have to be the header's. Two headers
+  for one period have to have the same dates. Otherwise the input is refused, even if no note needs
+  the header, and the message names the earliest date on which the two differ.
+- A header with no date, a damaged date or a date outside its period is refused.
+
+**A note whose period has no header is read with `--holidays`, which nothing checks.** So for an old
+or hand-written list, or a note that's copied without its header, give `expand` the holidays that the
+notes were made with. Other holidays give other days, with no warning.
 
 ## Notes
 

@@ -29,8 +29,13 @@ pub fn settle(all_headers: [Header], supplied: Set<DayNumber>?) -> Holidays {
       fail Disagreement { at, other: none, day }
     }
 
-    if first_difference(header, by_period.get_or_insert(header.period, header.holidays)) is some(day) {
-      fail Disagreement { at, other: all_headers.find_where(first => first.period == header.period), day }
+    if first_difference(header, by_period.get_or_insert(header.period, header.holidays))
+        is some(day) {
+      fail Disagreement {
+        at,
+        other: all_headers.find_where(first => first.period == header.period),
+        day,
+      }
     }
   }
 

@@ -7,6 +7,7 @@ import time { Date, DayNumber }
 import ./amendments { Train, TrainError }
 import ./calendar { Calendar }
 import ./headers { Disagreement }
+import ./pattern
 import ./period { Period }
 import ./reader
 import ./records { BadLine, Header, Record }
@@ -152,13 +153,16 @@ fn describe_all(trains: [Train], holidays: Set<DayNumber>) -> List<Text> {
   trains.map(train => notes.get((train.period, train.runs)) else panic("every train was described"))
 }
 
+// The headers come first, so that a list that's cut off never has a note without its header.
 fn list_notes(trains: [Train], holidays: Set<DayNumber>) -> Text {
-  var listing = ""
+  var listing = "", needing_header = Set<Period>()
   for at, note in describe_all(trains, holidays) {
     listing.add(records.listing_line(trains[at].number, trains[at].period, note))
+    if pattern.mentions_holidays(note) { needing_header.add(trains[at].period) }
   }
 
-  listing
+  periods = needing_header.keys().sorted_by(dates => (dates.first, dates.last))
+  periods.map(dates => records.header_line(dates, holidays)).join("") + listing
 }
 
 // Returns the whole output, so that nothing is printed if any of the input is refused.

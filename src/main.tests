@@ -200,8 +200,9 @@ test "every line counts, however the input is split among files and whatever the
     rng.shuffle(edit options)
     rng.shuffle(edit arguments)
 
+    header = "     = 2025-04-28 2025-05-11 holidays: 2025-04-29, 2025-05-01, 2025-05-07\n"
     note = "     1 2025-04-28 2025-05-11 workdays\n"
-    expect run_command("notes {arguments.join(" ")}") == CommandResult { stdout: note }
+    expect run_command("notes {arguments.join(" ")}") == CommandResult { stdout: header + note }
     expect run_command("expand {options.join(" ")}", input: note)
       == CommandResult { stdout: "     1 2025-04-28 2025-05-11 10101001101100\n" }
   })
@@ -234,6 +235,48 @@ const christmas =
 const easter = "     = 2027-03-22 2027-04-04 holidays: 2027-03-26, 2027-03-29\n"
 const workdays_note = "  9520 2026-12-21 2027-01-03 workdays\n"
 const weekdays_note = "  9512 2026-12-21 2027-01-03 weekdays\n"
+
+test "notes prints one header for each period whose notes mention holidays" with scenarios {
+  with_two_years(() => {
+    input = """
+      T   9520      1 2026-12-21 2027-01-03 11100001111000
+      T    671      1 2027-03-22 2027-04-04 11110000111100
+      T   9512      1 2026-12-21 2027-01-03 11111001111100
+      T   9522      1 2026-12-21 2027-01-03 11100001111000
+      T    800      1 2026-11-16 2026-11-22 1111111
+      """
+    notes = """
+         671 2027-03-22 2027-04-04 workdays
+         800 2026-11-16 2026-11-22 daily
+        9512 2026-12-21 2027-01-03 weekdays
+        9520 2026-12-21 2027-01-03 workdays
+        9522 2026-12-21 2027-01-03 workdays
+
+      """
+    expect run_command("notes --holidays 2026 --holidays 2027", input: input)
+      == CommandResult { stdout: christmas + easter + notes }
+  })
+}
+
+test "headers go by first day and then by last, and list each holiday once and in order"
+    with scenarios {
+  with_two_years(() => {
+    input = """
+      T      1      1 2026-12-24 2027-01-01 111000001
+      T      2      1 2026-12-21 2027-01-04 111000011110001
+      T      3      1 2026-12-21 2027-01-03 11100001111000
+      """
+    stdout =
+      run_command("notes --holidays 2027 --holidays 2026 --holidays 2027", input: input).stdout
+    listed = "holidays: 2026-12-24, 2026-12-25, 2026-12-26, 2027-01-01"
+    expect stdout.starts_with("""
+           = 2026-12-21 2027-01-03 {listed}
+           = 2026-12-21 2027-01-04 {listed}
+           = 2026-12-24 2027-01-01 {listed}
+           1
+      """)
+  })
+}
 
 test "a header counts wherever it stands, and may be repeated" with scenarios {
   with_tool(() => {

@@ -98,6 +98,11 @@ pub fn Pattern.name(self) -> Text {
   list_weekdays(@weekdays)
 }
 
+// Whether a note names a pattern that depends on the holidays. Both suffixes have such a word too.
+pub fn mentions_holidays(note: Str) -> Bool {
+  Word.all.any(word => word.pattern.holidays != :ignored and note.contains(word.name))
+}
+
 fn parse_weekday_list(text: Str) -> WeekdaySet? {
   var weekdays: WeekdaySet = 0
   for part in text.split('/') {

@@ -48,3 +48,9 @@ test "every pattern's name reads back as that pattern" {
   expect all_patterns(false).size == 127 and all_patterns(true).size == 3 * 127
   for pattern in all_patterns(true) { expect parse(pattern.name()) == pattern }
 }
+
+test "a name mentions holidays just if its pattern depends on them" {
+  for weekly in all_patterns(true) {
+    expect mentions_holidays("May 1; {weekly.name()} from May 3") == (weekly.holidays != :ignored)
+  }
+}

@@ -196,9 +196,23 @@ pub fn day_string(runs: [Bool]) -> Text {
   runs.map(is_running => if is_running { "1" } else { "0" }).join("")
 }
 
-// A line of output, which ends with a train's day string or its note.
-pub fn listing_line(train: Int, dates: Period, days: Str) -> Text {
+fn output_line(label: Str, dates: Period, rest: Str) -> Text {
   first = Date.from_day_number(dates.first)
   last = Date.from_day_number(dates.last)
-  "{"{train}".pad_start(listed_train_field.width)} {first} {last} {days}\n"
+  "{label.pad_start(listed_train_field.width)} {first} {last} {rest}\n"
+}
+
+// A line of output, which ends with a train's day string or its note.
+pub fn listing_line(train: Int, dates: Period, days: Str) -> Text {
+  output_line("{train}", dates, days)
+}
+
+// Lists those of the holidays that are in the period.
+pub fn header_line(dates: Period, holidays: Set<DayNumber>) -> Text {
+  var listed = List<Text>()
+  for day in dates.first..=dates.last {
+    if holidays.has(day) { listed.push("{Date.from_day_number(day)}") }
+  }
+
+  output_line(header_mark, dates, "{header_label} {listed.join(header_separator)}")
 }

@@ -4,6 +4,7 @@ set -eu
 examples=$(dirname "$0")/../examples
 
 cat > expected <<'END'
+     = 2024-12-15 2025-12-13 holidays: 2024-12-24, 2024-12-25, 2024-12-26, 2025-01-01, 2025-04-18, 2025-04-21, 2025-05-01, 2025-05-08, 2025-07-05, 2025-07-06, 2025-09-28, 2025-10-28, 2025-11-17
    671 2024-12-15 2025-12-13 daily, except December 24, 25, 31
   9512 2024-12-15 2025-12-13 weekdays until June 30, except May 9
   9520 2024-12-15 2025-12-13 workdays, except July 1 to August 29, also May 10
@@ -14,6 +15,8 @@ diff expected notes
 
 "$PROGRAM" days "$examples/trains.txt" "$examples/amendments.txt" > days
 "$PROGRAM" expand --holidays "$examples/holidays.txt" < notes > expanded
+diff days expanded
+"$PROGRAM" expand < notes > expanded
 diff days expanded
 
 days=$(echo '  9512 2025-05-05 2025-05-18 weekdays, except May 9' | "$PROGRAM" expand)

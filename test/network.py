@@ -56,9 +56,13 @@ assert run("days", "a", "b", "c") == "".join(expected), "the amended days are wr
 notes = run("notes", "--holidays", "holidays", "a", "b", "c")
 assert run("notes", "--holidays", "holidays", "c", "b", "a") == notes, "the files' order mattered"
 assert run("expand", "--holidays", "holidays", stdin=notes) == "".join(expected), "a note is wrong"
+assert run("expand", stdin=notes) == "".join(expected), "the list doesn't carry its holidays"
+
+header, *note_lines = notes.splitlines()
+assert header == f"     = {dates[0]} {dates[-1]} holidays: {', '.join(map(str, sorted(holidays)))}"
 
 days_by_note = {}
-for line, wanted in zip(notes.splitlines(), expected, strict=True):
+for line, wanted in zip(note_lines, expected, strict=True):
     note = line[29:]
     if note not in days_by_note:
         days_by_note[note] = read_note(note, dates, holidays)

@@ -59,12 +59,16 @@ for index, (first, size) in enumerate(periods):
     period = f"{dates[0]} {dates[-1]}"
     records = "".join(f"T {train:6}      1 {period} {days}\n" for train, days in enumerate(trains))
     notes = run("notes", "--holidays", "holidays", stdin=records)
-    for train, (days, line) in enumerate(zip(trains, notes.splitlines(), strict=True)):
+    lines = notes.splitlines()
+    if holidays:
+        assert lines.pop(0) == f"     = {period} holidays: {', '.join(map(str, sorted(holidays)))}"
+    for train, (days, line) in enumerate(zip(trains, lines, strict=True)):
         assert line[:29] == f"{train:6} {period} ", line
         assert read_note(line[29:], dates, holidays) == days, f"{line} doesn't mean {days}"
 
     listing = "".join(f"{train:6} {period} {days}\n" for train, days in enumerate(trains))
     assert run("expand", "--holidays", "holidays", stdin=notes) == listing, "expand misread a note"
+    assert run("expand", stdin=notes) == listing, "the list doesn't carry its holidays"
     all_notes += notes
 
 for words in ["never", "; ", " from ", " until ", ", except ", ", also ", " not holidays", " 2024,"]:
