@@ -405,3 +405,13 @@ test "a list of notes expands to its records' days, or is refused for having oth
     }
   })
 }
+
+const cut_off = "the line ending is missing, so the list may have been cut off"
+
+test "a note that's cut off from June 10 to June 1 is refused" with scenarios {
+  with_tool(() => {
+    write_file("cut", "  9512 2027-06-01 2027-06-14 daily until June 1")
+    write_file("whole", "   671 2027-06-01 2027-06-14 daily\n")
+    expect run_command("expand cut whole") == refusal(1, "cut:1: {cut_off}")
+  })
+}
