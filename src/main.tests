@@ -415,3 +415,30 @@ test "a note that's cut off from June 10 to June 1 is refused" with scenarios {
     expect run_command("expand cut whole") == refusal(1, "cut:1: {cut_off}")
   })
 }
+
+test "a list that's cut off at any byte gives just its whole lines' days, or is refused" (
+  drawn: DrawnTrains,
+  days_off: Offsets,
+  is_from_windows: Bool,
+  is_piped: Bool,
+) with scenarios {
+  with_tool(() => {
+    write_timetable(drawn, days_off)
+    days = run_command("days timetable").stdout.lines().map(line => "{line}\n")
+    var notes = run_command("notes --holidays days_off timetable").stdout
+    if is_from_windows { notes = notes.replace("\n", "\r\n") }
+
+    for size in 0..=notes.size {
+      write_file("list", notes[..size])
+      outcome = run_command(if is_piped { "expand" } else { "expand list" }, input: notes[..size])
+      lines = notes[..size].split_text("\n")
+      if lines[lines.size - 1].is_blank() {
+        whole_notes = lines.count(line => not line.is_blank() and not line.contains("="))
+        expect outcome == CommandResult { stdout: days[..whole_notes].join("") }
+      } else {
+        source = if is_piped { "standard input" } else { "list" }
+        expect outcome == refusal(1, "{source}:{lines.size}: {cut_off}")
+      }
+    }
+  })
+}
