@@ -1,9 +1,7 @@
 # Notes
 
 ## Open questions
-- **Should a last line without a line ending be refused?** Here it's read, as files written by hand
-  often have one. So a note that's cut off, as from `until June 30` to `until June 3`, expands to other
-  days with no warning. A record that's cut off is refused.
+None.
 
 ## Rules that must always hold
 1. A note expands to exactly the days that it was made from. Whatever `notes` prints, `expand` alone
@@ -13,9 +11,10 @@
 3. The order of the files and lines never changes a train's days or its note, or the days that a note
    expands to. Nor does a record that arrives twice.
 4. No description that's considered is shorter than the note, and a tie always goes the same way.
-5. Input that's damaged or contradicts itself is refused, and nothing is printed for it, but see the
-   last question above. No amendment is dropped for want of a train or a day to apply it to.
+5. Input that's damaged or contradicts itself is refused, and nothing is printed for it. No
+   amendment is dropped for want of a train or a day to apply it to.
 6. Every file that's named is read to its end, or else nothing is printed.
+7. A list from `notes` that's cut off at any byte never gives a train wrong days.
 
 ## Other rules
 - `notes` and `days` list trains by number, and then by period. `expand` keeps its input's order.
@@ -26,7 +25,8 @@
 - A reissued train record speaks for every day of its period, so it replaces lower issues.
 - An amendment's period needn't be its train's, but a day that it marks outside all of the train's
   periods is refused.
-- Lines end with LF or CR LF. One that goes on after a CR is refused, even if it's a comment.
+- Lines end with LF or CR LF. One that goes on after a CR is refused, even if it's a comment. A list
+  that ends between a CR and its LF has no line ending.
 - A holiday's line that has a second YYYY-MM-DD date is refused, even if that's meant as part of its
   name. Anything else after the date is the name, so `2024-12-24 to 26` is one holiday.
 - The first problem stops the run, and no train is printed. `expand` reads every file and checks the

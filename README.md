@@ -62,6 +62,11 @@ A list carries its holidays in headers, which have `=` in column 6.
 or hand-written list, or a note that's copied without its header, give `expand` the holidays that the
 notes were made with. Other holidays give other days, with no warning.
 
+`expand` refuses a file, or standard input, whose last line has no line ending, unless that line is
+blank or a comment. Files of records and of holidays may end without one. **A list that's cut between
+two lines can't be noticed,** nor can one that's cut in the spaces that begin a line. The trains after
+the cut are then missing, but those before it have the right days.
+
 ## Notes
 
 A note is `never`, or clauses joined by `; `. The train runs on each day that a clause covers. A

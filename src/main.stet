@@ -49,36 +49,47 @@ Place is Shown {
 // A BadLine, with the place where it was found.
 data InputError { place: Place, message: Text }
 
-// Passes on each line that isn't blank or a comment.
-fn read_file(path: Path?, handle: fn([u8], Place) fails BadLine) {
+// Only the last line of a file can be without its ending.
+data Line { bytes: [u8], has_ending: Bool, place: read Place }
+
+const byte_order_mark = "\u{feff}"
+
+// Passes on each line that isn't blank or a comment. `each_line` wouldn't say whether it was ended.
+fn read_file(path: Path?, handle: fn(Line) fails BadLine) {
   source = if path is some(named) { "{named}" } else { "standard input" }
-  var place = Place { source, line_number: 0 }
-  io.reader_or_stdin(path).each_line(line => {
+  var input = io.reader_or_stdin(path), place = Place { source, line_number: 0 }
+  loop {
+    start = input.position()
+    raw = input.read_until('\n') else return
+    has_ending = input.position() > start + raw.size
+    var bytes = raw[..]
+    if start == 0 { bytes = bytes.strip_prefix(byte_order_mark) else bytes }
+    if has_ending { bytes = bytes.strip_suffix("\r") else bytes }
     place.line_number += 1
     {
-      records.check_line_ending(line)
-      if not records.is_blank_or_comment(line) { handle(line, place) }
+      records.check_line_ending(bytes)
+      if not records.is_blank_or_comment(bytes) { handle(Line { bytes, has_ending, place }) }
     } catch e {
       fail InputError { place, message: e.message }
     }
-  })
+  }
 }
 
-fn read_files(files: [cli.FileOrDash], handle: fn([u8], Place) fails BadLine) {
+fn read_files(files: [cli.FileOrDash], handle: fn(Line) fails BadLine) {
   if files.is_empty() { read_file(none, handle) }
   for file in files { read_file(file.path(), handle) }
 }
 
 fn read_trains(files: [cli.FileOrDash]) -> List<Train> {
   var input = List<Record>()
-  read_files(files, (line, _) => input.push(records.parse_record(line)))
+  read_files(files, line => input.push(records.parse_record(line.bytes)))
   amendments.apply(input)
 }
 
 fn read_holidays(files: [cli.File]) -> Set<DayNumber> {
   var holidays = Set<DayNumber>()
   for file in files {
-    read_file(file.path(), (line, _) => { holidays.add(records.parse_holiday(line)) })
+    read_file(file.path(), line => { holidays.add(records.parse_holiday(line.bytes)) })
   }
 
   holidays
@@ -103,12 +114,17 @@ fn expand_notes(input: ExpandOptions) -> List<Train> {
 
   // A header may come after its notes, so none of them is expanded until every file has been read.
   var all_headers = List<Header>(), header_places = List<Place>(), notes = List<(List<u8>, Place)>()
-  read_files(input.files, (line, place) => {
-    if records.is_header(line) {
-      all_headers.push(records.parse_header(line))
-      header_places.push(place)
+  read_files(input.files, line => {
+    // What's left of a note that's cut off may be another note.
+    if not line.has_ending {
+      fail BadLine { message: "the line ending is missing, so the list may have been cut off" }
+    }
+
+    if records.is_header(line.bytes) {
+      all_headers.push(records.parse_header(line.bytes))
+      header_places.push(line.place)
     } else {
-      notes.push((line, place))
+      notes.push((line.bytes, line.place))
     }
   })
 
@@ -183,7 +199,7 @@ fn run(command: Command) -> Text {
 
   // Nor is a file that can't be opened, or read to its end.
   claim if succeeds {
-    io.reader_or_stdin never failed and io.Reader.each_line never failed
+    io.reader_or_stdin never failed and io.Reader.read_until never failed
   }
 
   match command {

@@ -100,8 +100,10 @@ test "expand turns notes into day strings" with scenarios {
       "    77 2025-05-05 2025-05-25 weekends\n  9512 2025-05-05 2025-05-25 weekdays, except May 9  \n",
     )
     expect run_command("expand notes") == CommandResult { stdout: amended_days }
-    expect run_command("expand --holidays holidays", input: "     1 2025-05-05 2025-05-11 workdays")
-      == CommandResult { stdout: "     1 2025-05-05 2025-05-11 1110100\n" }
+    expect run_command(
+      "expand --holidays holidays",
+      input: "     1 2025-05-05 2025-05-11 workdays\n",
+    ) == CommandResult { stdout: "     1 2025-05-05 2025-05-11 1110100\n" }
   })
 }
 
@@ -413,6 +415,33 @@ test "a note that's cut off from June 10 to June 1 is refused" with scenarios {
     write_file("cut", "  9512 2027-06-01 2027-06-14 daily until June 1")
     write_file("whole", "   671 2027-06-01 2027-06-14 daily\n")
     expect run_command("expand cut whole") == refusal(1, "cut:1: {cut_off}")
+  })
+}
+
+test "a list may end with a blank or a comment that has no line ending" with scenarios {
+  with_tool(() => {
+    for last in [" \t", "\r", "# the end"] {
+      expect run_command("expand", input: "\u{feff}{weekdays_note}{last}")
+        == CommandResult { stdout: "  9512 2026-12-21 2027-01-03 11111001111100\n" }
+      expect run_command("expand", input: "\u{feff}{last}") == CommandResult {}
+    }
+
+    expect run_command("expand", input: "\u{feff}{weekdays_note.trim_end()}")
+      == refusal(1, "standard input:1: {cut_off}")
+  })
+}
+
+test "files of records and of holidays may end without a line ending" with scenarios {
+  with_tool(() => {
+    write_file("unended", "2025-05-08")
+    header = "     = 2025-05-05 2025-05-11 holidays: 2025-05-08\n"
+    note = "     1 2025-05-05 2025-05-11 workdays\n"
+    expect run_command(
+      "notes --holidays unended",
+      input: "T      1      1 2025-05-05 2025-05-11 1110100",
+    ) == CommandResult { stdout: header + note }
+    expect run_command("expand --holidays unended", input: note)
+      == CommandResult { stdout: "     1 2025-05-05 2025-05-11 1110100\n" }
   })
 }
 

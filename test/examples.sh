@@ -22,6 +22,13 @@ diff days expanded
 days=$(echo '  9512 2025-05-05 2025-05-18 weekdays, except May 9' | "$PROGRAM" expand)
 test "$days" = '  9512 2025-05-05 2025-05-18 11110001111100'
 
+# A list that's cut off is noticed in a real pipe too.
+status=0
+printf '%s' "$(cat notes)" | "$PROGRAM" expand > expanded 2> message || status=$?
+test "$status" = 1
+test ! -s expanded
+grep -q 'standard input:5: the line ending is missing' message
+
 # Output that's lost isn't reported as a success.
 if [ -w /dev/full ]; then
   status=0
