@@ -35,4 +35,8 @@ if [ -w /dev/full ]; then
   "$PROGRAM" days "$examples/trains.txt" > /dev/full 2> message || status=$?
   test "$status" = 3
   grep -q 'the output is incomplete' message
+
+  status=0
+  "$PROGRAM" --help > /dev/full 2> message || status=$?
+  test "$status" = 3
 fi
