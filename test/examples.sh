@@ -29,14 +29,23 @@ test "$status" = 1
 test ! -s expanded
 grep -q 'standard input:5: the line ending is missing' message
 
-# Output that's lost isn't reported as a success.
-if [ -w /dev/full ]; then
+# Output that's lost isn't reported as a success, whatever it was.
+check_full_disk() {
+  "$PROGRAM" "$@" > output
+  test -s output
   status=0
-  "$PROGRAM" days "$examples/trains.txt" > /dev/full 2> message || status=$?
-  test "$status" = 3
+  "$PROGRAM" "$@" > /dev/full 2> message || status=$?
+  test "$status" = 3 || { echo "$* exited with $status"; exit 1; }
   grep -q 'the output is incomplete' message
+}
 
-  status=0
-  "$PROGRAM" --help > /dev/full 2> message || status=$?
-  test "$status" = 3
+if [ -w /dev/full ]; then
+  check_full_disk days "$examples/trains.txt"
+  check_full_disk notes "$examples/trains.txt"
+  check_full_disk expand notes
+  for command in '' notes days expand; do
+    check_full_disk $command --help
+    check_full_disk $command -h
+    check_full_disk help $command
+  done
 fi
