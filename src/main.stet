@@ -213,12 +213,29 @@ fn report(exit_code: u8, message: Str) -> u8 {
   io.report(exit_code, "daynotes: {system.unquoted_line(message)}")
 }
 
+// Returns the exit code.
+fn print(output: Str) -> u8 {
+  io.with_stdout(add => add(output)) catch e { return report(3, "the output is incomplete: {e}") }
+
+  0
+}
+
 fn main() -> u8 {
-  claim before io.with_stdout(_) { run returned _ }
-  claim never uses Stdout except [io.with_stdout, cli.read, cli.report]  // cli prints --help.
+  // Only the help is printed without a run that succeeded.
+  claim before io.with_stdout(_) {
+    run returned _ or (run never called and any cli.read failed stop { stop.reason == :help })
+  }
+
+  claim never uses Stdout except [io.with_stdout, cli.read, cli.report]  // cli is able to print.
+  claim if io.with_stdout failed _ { result == 3 }
   claim if run failed _ { result != 0 }
 
-  command = cli.read<Command>("daynotes") catch e { return cli.report(e) }
+  // If cli printed the help itself, a full disk would end the program with 101.
+  command = cli.read<Command>("daynotes", prints_help: false) catch e {
+    if e.reason != :help { return cli.report(e) }
+    return print(e.help.map(line => "{line}\n").join(""))
+  }
+
   output = run(command) catch e {
     return match e {
       InputError(bad) => report(1, "{bad.place}: {bad.message}")
@@ -227,7 +244,5 @@ fn main() -> u8 {
     }
   }
 
-  io.with_stdout(add => add(output)) catch e { return report(3, "the output is incomplete: {e}") }
-
-  0
+  print(output)
 }
