@@ -105,8 +105,8 @@ considered are all those in which:
   period, and no other is. Every day that a record mentions is in one of its train's periods.
 - Each day of each train follows the highest issue that mentions it, among that train's records.
 - Records give the same list of trains, or the same error, in any order and however often each arrives.
-- If a record, a holiday, a note or a set of amendments is refused, or opening or reading a file
-  fails, no train is printed and the exit code isn't 0.
+- If a record, a holiday, a note, a header or a set of amendments or headers is refused, or opening or
+  reading a file fails, no train is printed and the exit code isn't 0.
 
 These start from a line and end at the list of trains. That every named file is read is only tested,
 and so are splitting it into lines, skipping comments, collecting the records and printing the list.
@@ -120,6 +120,12 @@ one that's named does depend on their order.
   read just when one excepts a day, without adding it back, that another covers.
 - Trains that share a search each get the note that a search of their own would find.
 
+**Proved,** about headers after they've been read:
+- They're refused just when one differs from `--holidays` in its period, or from another for the same
+  period. The error has two that differ, and the earliest date on which they do.
+- Otherwise, a period's calendar has just its header's holidays, or just the supplied ones if it has no
+  header. The headers' order changes neither that nor whether they're refused.
+
 **Checked on every call:** each finished note is read back by the code that `expand` uses, and the
 program stops without printing if its days differ. That this never happens is only tested.
 
@@ -130,8 +136,13 @@ program stops without printing if its days differ. That this never happens is on
 - That the note is the shortest, and how ties go. A model that writes out every clause checks short or
   sparse day strings. One that skips clauses that are sure to be too long checks 85 whole years, with
   holidays, seasons and exceptions.
-- That the commands pass on the holidays that were supplied, and print each note beside its own train.
-- Reading holiday files and the words of a note, the text of messages, and which exit code is given.
+- That `expand` alone turns the output of `notes` into that of `days`, and with any `--holidays` does
+  the same or refuses. That includes which headers are printed, and what they list.
+- That a list that's cut off at any byte gives no train wrong days.
+- That the commands pass on the holidays that were supplied and every header, in any order of files and
+  lines, read each note with its own period's calendar, and print it beside its own train.
+- Reading holiday files, headers and the words of a note, the text of messages, and which exit code is
+  given.
 
 On four cores, 20,000 trains took from 2 seconds, when most shared their days with others, to about
 25 seconds, when most had seasons or exceptions of their own.

@@ -110,6 +110,9 @@ fn explain(conflict: Disagreement, all_headers: [Header], places: [Place]) -> In
 fn expand_notes(input: ExpandOptions) -> List<Train> {
   claim if succeeds { reader.expand never failed }
 
+  // No note is read with a calendar that ignores the headers.
+  claim before reader.expand(_, year) { last headers.Holidays.calendar returned year }
+
   supplied = if input.holidays.is_empty() { none } else { some(read_holidays(input.holidays)) }
 
   // A header may come after its notes, so none of them is expanded until every file has been read.
