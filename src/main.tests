@@ -367,7 +367,7 @@ fn date_at(offset: Int) -> Date { Date.from_day_number(day("2026-12-21") + offse
 
 fn holiday_file(offsets: [Offset]) -> Text { offsets.map(offset => "{date_at(offset)}\n").join("") }
 
-// Two trains that are sure to be there run on workdays, and until a day that has two digits.
+// Beside the drawn trains, one runs on workdays. Another runs until June 10, which can be cut to 1.
 fn write_timetable(drawn: [DrawnTrain], days_off: [Offset]) {
   workdays = DrawnTrain { ends: 0, week: 0b001_1111, on_holidays: false, exception: none }
   var input = "T 999999      1 2027-06-01 2027-06-14 11111111110000\n"
@@ -405,6 +405,30 @@ test "a list of notes expands to its records' days, or is refused for having oth
       outcome = run_command("expand {options}", input: notes)
       expect outcome == days or (outcome.exit_code == 1 and outcome.stdout == "")
     }
+  })
+}
+
+test "the order of a list's files and lines changes neither a note's days nor a refusal" (
+  drawn: DrawnTrains,
+  days_off: Offsets,
+  places: [FileNumber; 12],
+  seed: u16,
+) with scenarios {
+  with_tool(() => {
+    write_timetable(drawn, days_off)
+    days = run_command("days timetable").stdout
+    notes = run_command("notes --holidays days_off timetable").stdout
+    var lines = notes.lines().map(line => "{line}"), rng = random.new(seed)
+    rng.shuffle(edit lines)
+    var files = deal("list", lines, places)
+    rng.shuffle(edit files)
+    expect run_command("expand {files.join(" ")}").stdout.lines().sorted() == days.lines()
+
+    lines += (easter + easter.replace("03-29", "03-28")).lines().map(line => "{line}")
+    rng.shuffle(edit lines)
+    outcome = run_command("expand {deal("list", lines, places).join(" ")}")
+    expect outcome.exit_code == 1 and outcome.stdout == ""
+    expect outcome.stderr.contains("2027-03-28 is a holiday")
   })
 }
 
