@@ -1,5 +1,5 @@
 // Settles which holidays the notes of each period are read with.
-import time { Date, DayNumber }
+import time { DayNumber }
 import ./calendar { Calendar }
 import ./period { Period }
 import ./records { Header }

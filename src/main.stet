@@ -31,7 +31,7 @@ data NotesOptions {
 }
 
 data ExpandOptions {
-  holidays: List<cli.File>,     // holidays for periods that no list gives them for
+  holidays: List<cli.File>,     // holidays for notes whose period has no "=" line
   files: List<cli.FileOrDash>,  // lists of notes (default: standard input)
 }
 
