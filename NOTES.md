@@ -5,8 +5,8 @@ None.
 
 ## Rules that must always hold
 1. A note expands to exactly the days that it was made from. Whatever `notes` prints, `expand` alone
-   turns into what `days` prints for the same records. With any `--holidays`, it prints the same or
-   refuses.
+   turns into what `days` prints for the same records. With any `--holidays` or `--seasons`, it
+   prints the same or refuses.
 2. On each day, the highest issue that mentions the day decides whether the train runs.
 3. The order of the files and lines never changes a train's days or its note, or the days that a note
    expands to. Nor does a record that arrives twice.
@@ -15,6 +15,10 @@ None.
    amendment is dropped for want of a train or a day to apply it to.
 6. Every file that's named is read to its end, or else nothing is printed.
 7. A list from `notes` that's cut off at any byte never gives a train wrong days.
+8. Seasons never make a note longer, and a note that names none is the one that's printed without
+   `--seasons`.
+9. How a season's days are ordered, repeated or split among lines and files never changes what's
+   printed.
 
 ## Other rules
 - `notes` and `days` list trains by number, and then by period. `expand` keeps its input's order.
@@ -41,3 +45,13 @@ None.
 - `--holidays` with an empty file says that there are no holidays, so it differs from every header.
 - `expand` accepts notes that `notes` wouldn't write, such as `Mon-Fri` or clauses that overlap. In
   one clause, "also" overrides "except". A day that one clause excepts and another covers is refused.
+- A season's line may have spaces at its ends and after its colon, but not before the colon. Its dates
+  are separated by exactly `, ` or ` to `. A range may have one day, or any number of years.
+- A season's name runs to the clause's span, its first list or its end. So `Sundays in summer and
+  holidays` names the season `summer and holidays`, and `daily in holidays` is refused.
+- The clauses of one note may name different seasons.
+- In a pair, a range may pass over days of the other side, if the train runs on all of it or on none.
+- Headers for one period and name don't add up, as the lines of a season file do.
+- A season that's in `--seasons`, but has no day in a header's period, differs from that header. One
+  that isn't in `--seasons` at all is compared with nothing.
+- Headers are ordered by their seasons' names, so `school` comes before `school breaks`.
