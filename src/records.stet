@@ -11,6 +11,7 @@
 //          = 2025-05-01 2025-05-11 holidays: 2025-05-01, 2025-05-08
 import time { Date, DayNumber }
 import ./period { Period, max_days }
+import ./seasons { DateRange, SeasonLine }
 
 pub table Kind | letter: u8 {
   train        | 'T'
@@ -51,7 +52,13 @@ const note_offset = 29
 const header_field = Field { ..listed_train_field, name: "the =" }
 const header_mark = "     ="
 const header_label = "holidays:"
-const header_separator = ", "
+const date_separator = ", "
+const range_separator = " to "
+
+const max_name_size = 30
+
+// In a note, these words show where a season's name begins and ends.
+const reserved_words: [Str; 4] = ["in", "outside", "from", "until"]
 
 fn Field.problem(self, problem: Str) -> BadLine {
   BadLine { message: "column {@column}: {@name} {problem}" }
@@ -144,6 +151,50 @@ pub fn parse_listed_note(line: [u8]) -> ListedNote {
   ListedNote { train, period: dates, note }
 }
 
+fn parse_date(text: Str) -> DayNumber {
+  date = Date.parse(text)
+    else fail BadLine { message: "\"{text}\" has to be a date, as YYYY-MM-DD" }
+  date.day_number()
+}
+
+fn parse_range(text: Str) -> DateRange {
+  (opening, closing) = text.cut_text(range_separator)
+  first = parse_date(opening)
+  last = parse_date(closing else opening)
+  if last < first { fail BadLine { message: "\"{text}\" ends before it starts" } }
+  DateRange { first, last }
+}
+
+fn problem_with_name(name: Str) -> Text? {
+  words = name.split_text(" ")
+  if words.any(word => word.is_empty() or word.bytes.any(letter => letter is not 'a'..='z')) {
+    return "has to be words of a to z, separated by single spaces"
+  }
+
+  if name.size > max_name_size { return "has more than {max_name_size} characters" }
+  if name == "holidays" { return "is kept for the holidays" }
+  "can't have the word \"{try words.first_where(word => reserved_words.has(word))}\""
+}
+
+// Reads "school breaks: 2027-01-29, 2027-02-15 to 2027-02-21".
+pub fn parse_season(line: [u8]) -> SeasonLine {
+  text = line.trim().utf8_lossy()
+  (name, some(list)) = text.cut(':')
+    else fail BadLine { message: "expected a name, a colon and then dates" }
+  if problem_with_name(name) is some(problem) {
+    fail BadLine { message: "the name \"{name}\" {problem}" }
+  }
+
+  if list.is_empty() {
+    fail BadLine { message: "the line lists no days for \"{name}\"" }
+  }
+
+  SeasonLine {
+    name,
+    ranges: list.trim().split_text(date_separator).map(entry => parse_range(entry)),
+  }
+}
+
 pub fn is_header(line: [u8]) -> Bool { line.starts_with(header_mark) }
 
 pub fn parse_header(line: [u8]) -> Header {
@@ -154,7 +205,7 @@ pub fn parse_header(line: [u8]) -> Header {
   if list.is_empty() { fail BadLine { message: "the line lists no holidays" } }
 
   var holidays = Set<DayNumber>()
-  for text in list.split_text(header_separator) {
+  for text in list.split_text(date_separator) {
     date = Date.parse(text)
       else fail BadLine { message: "\"{text}\" has to be a date, as YYYY-MM-DD" }
     if not dates.has(date.day_number()) {
@@ -214,5 +265,5 @@ pub fn header_line(dates: Period, holidays: Set<DayNumber>) -> Text {
     if holidays.has(day) { listed.push("{Date.from_day_number(day)}") }
   }
 
-  output_line(header_mark, dates, "{header_label} {listed.join(header_separator)}")
+  output_line(header_mark, dates, "{header_label} {listed.join(date_separator)}")
 }

@@ -134,3 +134,57 @@ test problem_in_header {
   "holidays: 2025-04-30"                           => "2025-04-30 isn't a day from 2025-05-01 to 2025-05-08"
   "holidays: 2025-05-01, 2025-05-09"               => "2025-05-09 isn't a day from 2025-05-01 to 2025-05-08"
 }
+
+test "a season's line has a name, and dates or ranges" {
+  expect parse_season("back to work: 2027-02-15 to 2027-02-21, 2027-01-29") == SeasonLine {
+    name: "back to work",
+    ranges: [
+      DateRange { first: day("2027-02-15"), last: day("2027-02-21") },
+      DateRange { first: day("2027-01-29"), last: day("2027-01-29") },
+    ],
+  }
+}
+
+fn problem_in_season(line: Str) -> Text {
+  _ = parse_season(line) catch e { return e.message }
+  "none"
+}
+
+test problem_in_season {
+  " a:2027-05-01 to 2027-05-01\t"             => "none"
+  "2027-05-01"                                => "expected a name, a colon and then dates"
+  "a:"                                        => `the line lists no days for "a"`
+  "a:  "                                      => `the line lists no days for "a"`
+  "a: 2027-02-29"                             => `"2027-02-29" has to be a date, as YYYY-MM-DD`
+  "a: 2027-05-01,"                            => `"2027-05-01," has to be a date, as YYYY-MM-DD`
+  "a: 2027-05-01 fair"                        => `"2027-05-01 fair" has to be a date, as YYYY-MM-DD`
+  "a: 2027-05-01 to"                          => `"2027-05-01 to" has to be a date, as YYYY-MM-DD`
+  "a: 2027-05-01 to 03"                       => `"03" has to be a date, as YYYY-MM-DD`
+  "a: 2027-05-01 to 2027-05-02 to 2027-05-03" => `"2027-05-02 to 2027-05-03" has to be a date, as YYYY-MM-DD`
+  "a: 2027-05-02 to 2027-05-01"               => `"2027-05-02 to 2027-05-01" ends before it starts`
+}
+
+test "a season's name may be like a note's other words" {
+  name = each("z", "z".repeat(30), "school holidays", "workdays", "never", "inside info", "also")
+  expect parse_season("{name}: 2027-05-01").name == name
+}
+
+test "a season's name is up to 30 characters of lowercase words" {
+  for name in ["", "Summer", "a  b", "a ", "a\tb", "term 2", "a-b", "a, b", "a; b", "léto", "a\{"] {
+    expect problem_in_season("{name}: 2027-05-01")
+      == "the name \"{name}\" has to be words of a to z, separated by single spaces"
+  }
+
+  long = "{"z".repeat(29)} z"
+  expect problem_in_season("{long}: 2027-05-01")
+    == "the name \"{long}\" has more than 30 characters"
+}
+
+test "a season's name can't be mistaken for another part of a note or a list" {
+  expect problem_in_season("holidays: 2027-05-01") == `the name "holidays" is kept for the holidays`
+  word = each("in", "outside", "from", "until")
+  for name in ["{word}", "{word} a", "a {word}", "a {word} b"] {
+    expect problem_in_season("{name}: 2027-05-01")
+      == "the name \"{name}\" can't have the word \"{word}\""
+  }
+}

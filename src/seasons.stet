@@ -1,0 +1,32 @@
+// The named sets of days that --seasons supplies, such as school breaks.
+import time { DayNumber }
+import ./period { Period }
+
+// Both ends are included. Unlike a Period, it may be centuries long.
+pub data DateRange { first: DayNumber, last: DayNumber } where first <= last
+
+// A line of a season file.
+pub data SeasonLine { name: Text, ranges: List<DateRange> }
+
+// The ranges are kept as they were written, and only those of one period are turned into days.
+pub type Seasons { by_name: Map<Text, List<DateRange>> = Map() }
+
+pub fn Seasons.new() -> Seasons { Seasons {} }
+
+pub fn Seasons.add(edit self, line: SeasonLine) {
+  @by_name.get_or_insert(line.name, []).extend(line.ranges)
+}
+
+pub fn days_within(ranges: [DateRange], dates: Period) -> Set<DayNumber> {
+  var days = Set<DayNumber>()
+  for range in ranges {
+    for day in max(range.first, dates.first)..min(range.last, dates.last) + 1 { days.add(day) }
+  }
+
+  days
+}
+
+// Returns the season's days within the period, or none if no line has that name.
+pub fn Seasons.days(self, name: Str, dates: Period) -> Set<DayNumber>? {
+  days_within(try @by_name.get(name), dates)
+}

@@ -1,0 +1,22 @@
+import ./helpers { dates, day }
+import ./records { day_string, parse_season }
+
+// The days of "works" from May 1 to 10.
+fn works_in_may(file: Str) -> Text {
+  var seasons = Seasons()
+  for line in file.lines() { seasons.add(parse_season(line)) }
+  may = dates("2027-05-01", "2027-05-10")
+  days = seasons.days("works", may) else return "unknown"
+  expect days.all(each_day => may.has(each_day))
+  day_string(List.filled_by(10, at => days.has(day("2027-05-01") + at)))
+}
+
+test works_in_may {
+  "works: 2027-05-09, 2027-05-02 to 2027-05-04"               => "0111000010"
+  "works: 2027-05-02 to 2027-05-04, 2027-05-03 to 2027-05-06" => "0111110000"
+  "works: 2027-05-02\nfair: 2027-05-03\nworks: 2027-05-04"    => "0101000000"
+  "works: 2027-04-20 to 2027-05-01, 2027-05-10 to 2027-05-20" => "1000000001"
+  "works: 0000-01-01 to 9999-12-31"                           => "1111111111"
+  "works: 2027-04-30, 2027-05-11"                             => "0000000000"
+  "road works: 2027-05-02"                                    => "unknown"
+}
