@@ -1,21 +1,28 @@
-// The days of one period: their weekdays, their holidays, and how a note spells them.
+// The days of one period: their weekdays, holidays and seasons, and how a note spells them.
 // A day is identified by its position in the period, as it is in a day string.
 import time { Date, DayNumber, month_names }
 import ./period { Period }
 
 pub type Weekday = Int where 0 <= it < 7  // Monday is 0.
 
+pub data Season { name: Text, days: Set<DayNumber> }
+
 pub data Day {
   date: Date,
   weekday: Weekday,
   is_holiday: Bool,
-  needs_year: Bool,  // A period of 53 weeks has some December dates twice.
-  full_name: Text,   // "May 9" or "December 12 2024"
-  short_name: Text,  // "9"
+  is_in_season: List<Bool>,  // an item for each of the calendar's seasons
+  needs_year: Bool,          // A period of 53 weeks has some December dates twice.
+  full_name: Text,           // "May 9" or "December 12 2024"
+  short_name: Text,          // "9"
 }
 
-pub type Calendar { pub readonly period: Period, pub readonly days: List<Day> }
-  where days.size == period.size()
+// `seasons` has the names of those that have a day in the period.
+pub type Calendar {
+  pub readonly period: Period,
+  pub readonly seasons: List<Text>,
+  pub readonly days: List<Day>,
+} where days.size == period.size()
 
 fn occurs_twice(date: Date, dates: Period) -> Bool {
   [date.year - 1, date.year + 1].any(year => {
@@ -23,7 +30,7 @@ fn occurs_twice(date: Date, dates: Period) -> Bool {
   })
 }
 
-fn day_in(dates: Period, number: DayNumber, holidays: Set<DayNumber>) -> Day {
+fn day_in(dates: Period, number: DayNumber, holidays: Set<DayNumber>, seasons: [Season]) -> Day {
   date = Date.from_day_number(number)
   needs_year = occurs_twice(date, dates)
   name = "{month_names[date.month - 1]} {date.day}"
@@ -31,13 +38,14 @@ fn day_in(dates: Period, number: DayNumber, holidays: Set<DayNumber>) -> Day {
     date,
     weekday: date.weekday() - 1,
     is_holiday: holidays.has(number),
+    is_in_season: seasons.map(season => season.days.has(number)),
     needs_year,
     full_name: if needs_year { "{name} {date.year}" } else { name },
     short_name: "{date.day}",
   }
 }
 
-pub fn Calendar.new(dates: Period, holidays: Set<DayNumber>) -> Calendar {
+pub fn Calendar.new(dates: Period, holidays: Set<DayNumber>, seasons: [Season] = []) -> Calendar {
   claim result.period == dates
   claim every at, day in result.days {
     day.date.day_number() == dates.first + at and day.is_holiday == holidays.has(dates.first + at)
@@ -46,8 +54,9 @@ pub fn Calendar.new(dates: Period, holidays: Set<DayNumber>) -> Calendar {
   // Day 4 is January 5, 1970, which was a Monday.
   claim every at, day in result.days { day.weekday == (dates.first + at - 4).floor_mod(7) }
 
-  days = List.filled_by(dates.size(), at => day_in(dates, dates.first + at, holidays))
-  Calendar { period: dates, days }
+  present = seasons.filter(season => season.days.any(day => dates.has(day)))
+  days = List.filled_by(dates.size(), at => day_in(dates, dates.first + at, holidays, present))
+  Calendar { period: dates, seasons: present.map(season => season.name), days }
 }
 
 pub fn Calendar.size(self) -> Size { @days.size }

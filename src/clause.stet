@@ -124,7 +124,7 @@ fn bounds_text(span: Span, year: Calendar) -> Text {
 
 pub fn Clause.text(self, year: Calendar) -> Text {
   if @pattern == no_days { return list_text(@also, year) }
-  var text = @pattern.name() + bounds_text(@span, year)
+  var text = @pattern.text(year) + bounds_text(@span, year)
   if not @except.is_empty() { text.add(except_label + list_text(@except, year)) }
   if not @also.is_empty() { text.add(also_label + list_text(@also, year)) }
   text

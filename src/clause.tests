@@ -1,10 +1,11 @@
-import ./helpers { dates, day, marks }
-import ./pattern { all_patterns }
+import ./helpers { dates, day, marks, season }
+import ./pattern { Relation, Side, all_patterns }
 import ./reader
 
-// Monday April 28 to Sunday May 11, with a holiday on May 8.
+// Monday April 28 to Sunday May 11, with a holiday on May 8, and works from May 1 to 4 and 9.
 fn fortnight() -> Calendar {
-  Calendar(dates("2025-04-28", "2025-05-11"), Set.of([day("2025-05-08")]))
+  works = season("works", "2025-04-28", "00011110000100")
+  Calendar(dates("2025-04-28", "2025-05-11"), Set.of([day("2025-05-08")]), [works])
 }
 
 fn fitted(digits: Str, name: Str, first: Size, last: Size) -> Text {
@@ -24,17 +25,27 @@ test fitted {
   "10111100000000", "", 0, 13         => "April 28, April 30 to May 3"
 }
 
+test "a clause with a season corrects the days on both sides of it" {
+  school_days = Pattern { weekdays: 0b001_1111, side: Side { relation: :outside, season: 0 } }
+  expect fit(fortnight(), marks("10101001110000"), school_days, Span { first: 0, last: 9 })
+      .text(fortnight())
+    == "weekdays outside works until May 7, except April 29, also May 2"
+}
+
 type Position = Int where 0 <= it < 14
 
 test "a clause reads back as the running days in its span" (
   runs: [Bool; 14],
   choice: u16,
+  relation: Relation?,
   a: Position,
   b: Position,
 ) {
   patterns = all_patterns(true)
   span = Span { first: min(a, b), last: max(a, b) }
-  text = fit(fortnight(), runs, patterns[choice % patterns.size], span).text(fortnight())
+  side = relation.map(chosen => Side { relation: chosen, season: 0 })
+  text = fit(fortnight(), runs, Pattern { ..patterns[choice % patterns.size], side }, span)
+    .text(fortnight())
   expect reader.expand(text, fortnight())
     == List.filled_by(14, at => runs[at] and span.first <= at <= span.last)
 }

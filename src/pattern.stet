@@ -1,5 +1,5 @@
 // Weekly patterns, such as "weekdays" and "Sundays and holidays", and their names.
-import ./calendar { Day, Weekday }
+import ./calendar { Calendar, Day, Weekday }
 
 pub table HolidayRule | suffix: Str {
   ignored             | ""
@@ -9,7 +9,15 @@ pub table HolidayRule | suffix: Str {
 
 pub type WeekdaySet = u8 where it < 128  // Bit 0 is Monday.
 
-pub data Pattern { weekdays: WeekdaySet, holidays: HolidayRule = :ignored }
+pub table Relation | word: Str {
+  outside          | " outside "
+  inside           | " in "
+}
+
+// The days in a season, or those outside it. `season` is its position in the calendar.
+pub data Side { relation: Relation, season: Size }
+
+pub data Pattern { weekdays: WeekdaySet, holidays: HolidayRule = :ignored, side: Side? = none }
 
 const every_weekday = 0b111_1111
 
@@ -37,24 +45,32 @@ fn has_weekday(weekdays: WeekdaySet, weekday: Int) -> Bool {
   (weekdays & only(weekday.floor_mod(7))) != 0
 }
 
+pub spec fn Pattern.has_on_its_side(self, day: Day) -> Bool {
+  side = @side else return true
+  day.is_in_season.get(side.season) == (side.relation == :inside)
+}
+
 // What a pattern means. Claims use this, so that a slip in `matches` can't change them too.
 pub spec fn Pattern.includes(self, day: Day) -> Bool {
   is_its_weekday = (@weekdays >> day.weekday) % 2 == 1
-  match @holidays {
+  @has_on_its_side(day) and match @holidays {
     :ignored => is_its_weekday
     :included => is_its_weekday or day.is_holiday
     :excluded => is_its_weekday and not day.is_holiday
   }
 }
 
+pub fn Side.has(self, day: Day) -> Bool { day.is_in_season[@season] == (@relation == :inside) }
+
 pub fn Pattern.matches(self, day: Day) -> Bool {
   claim result == @includes(day)
 
+  if @side is some(side) and not side.has(day) { return false }
   if day.is_holiday and @holidays != :ignored { return @holidays == :included }
   (@weekdays & only(day.weekday)) != 0
 }
 
-// Every pattern that a search tries, once each.
+// Every pattern that a search tries, once each, apart from its season.
 pub fn all_patterns(has_holidays: Bool) -> List<Pattern> {
   var patterns = List<Pattern>()
   for bits in 0..=every_weekday {
@@ -85,8 +101,10 @@ fn list_weekdays(weekdays: WeekdaySet) -> Text {
   parts.join("/")
 }
 
+// The name leaves out the season.
 pub fn Pattern.name(self) -> Text {
-  if Word.all.first_where(word => word.pattern == self) is some(word) { return word.name }
+  weekly = Pattern { ..self, side: none }
+  if Word.all.first_where(word => word.pattern == weekly) is some(word) { return word.name }
   if @holidays != :ignored {
     return Pattern { weekdays: @weekdays }.name() + @holidays.suffix
   }
@@ -96,6 +114,21 @@ pub fn Pattern.name(self) -> Text {
   }
 
   list_weekdays(@weekdays)
+}
+
+pub fn Side.text(self, year: Calendar) -> Text { "{@relation.word}{year.seasons[@season]}" }
+
+pub fn Pattern.text(self, year: Calendar) -> Text {
+  if @side is some(side) { @name() + side.text(year) } else { @name() }
+}
+
+// Splits "weekdays in summer" into the pattern's name and, if it has one, its season.
+pub fn cut_season(text: Str) -> (Str, (Relation, Str)?) {
+  for relation in Relation.all {
+    if text.cut_text(relation.word) is (name, some(season)) { return (name, (relation, season)) }
+  }
+
+  (text, none)
 }
 
 // Whether a note names a pattern that depends on the holidays. Both suffixes have such a word too.

@@ -2,7 +2,7 @@
 import time { month_names }
 import ./calendar { Calendar }
 import ./clause { Clause, Span }
-import ./pattern { no_days }
+import ./pattern { Pattern, Side, no_days }
 import ./records { BadLine }
 
 fn problem(text: Str, complaint: Str) -> BadLine { BadLine { message: "\"{text}\" {complaint}" } }
@@ -84,6 +84,19 @@ fn read_heading(text: Str, year: Calendar) -> (Str, Span) {
   (name, Span { first: 0, last: if until is some(date) { read_date(date, year) } else { end } })
 }
 
+fn read_pattern(text: Str, year: Calendar) -> Pattern {
+  (name, ending) = pattern.cut_season(text)
+  weekly = pattern.parse(name) else fail problem(name, "isn't a pattern of days")
+  if weekly.holidays != :ignored and not year.has_holidays() {
+    fail problem(name, "needs --holidays, with the holidays from {year.period}")
+  }
+
+  (relation, season_name) = ending else return weekly
+  season = year.seasons.find_where(known => known == season_name)
+    else fail problem(season_name, "needs --seasons, with its days from {year.period}")
+  Pattern { ..weekly, side: Side { relation, season } }
+}
+
 fn read_clause(text: Str, year: Calendar) -> Clause {
   if parse_month(text.cut(' ').0) is not none {
     return Clause {
@@ -96,12 +109,12 @@ fn read_clause(text: Str, year: Calendar) -> Clause {
   (before_also, also) = text.cut_text(clause.also_label)
   (heading, except) = before_also.cut_text(clause.except_label)
   (name, span) = read_heading(heading, year)
-  weekly = pattern.parse(name) else fail problem(name, "isn't a pattern of days")
-  if weekly.holidays != :ignored and not year.has_holidays() {
-    fail problem(name, "needs --holidays, with the holidays from {year.period}")
+  Clause {
+    pattern: read_pattern(name, year),
+    span,
+    except: read_list(except, year),
+    also: read_list(also, year),
   }
-
-  Clause { pattern: weekly, span, except: read_list(except, year), also: read_list(also, year) }
 }
 
 spec fn has_train(clauses: [Clause], year: Calendar, at: Int) -> Bool {

@@ -1,4 +1,4 @@
-import ./helpers { dates, day }
+import ./helpers { dates, day, season }
 import ./records { day_string }
 
 fn days_or_problem(note: Str, year: Calendar) -> Text {
@@ -47,6 +47,44 @@ test "a note about holidays is refused if the period has none" {
     == "\"{name}\" needs --holidays, with the holidays from 2025-05-05 to 2025-05-11"
 }
 
+fn with_seasons(note: Str) -> Text {
+  seasons = [
+    season("summer", "2025-05-12", "111"),
+    season("works", "2025-04-28", "00111100000110"),
+    season("back to work", "2025-04-26", "11111"),
+    season("works and holidays", "2025-05-05", "11"),
+    season("except", "2025-05-11", "1"),
+  ]
+  holidays = Set.of([day("2025-05-01"), day("2025-05-08")])
+  days_or_problem(note, Calendar(dates("2025-04-28", "2025-05-11"), holidays, seasons))
+}
+
+test with_seasons {
+  "daily in works"                                       => "00111100000110"
+  "daily outside works"                                  => "11000011111001"
+  "workdays in works"                                    => "00101000000100"
+  "holidays outside works"                               => "00000000001000"
+  "daily in works until May 2, except May 1, also May 5" => "00101001000000"
+  "daily outside back to work from April 29 to May 2"    => "00011000000000"
+  "daily in works and holidays"                          => "00000001100000"
+  "daily outside except, except May 1"                   => "11101111111110"
+  "weekdays outside works; weekends in works"            => "11000101111010"
+  "Mondays in back to work; May 6; Fridays in works"     => "10001000100100"
+}
+
+test "a season that has no day in the period is refused by name" {
+  name = each("summer", "winter", "work", "holidays", "works in except")
+  expect with_seasons("daily in {name} until May 2")
+    == "\"{name}\" needs --seasons, with its days from 2025-04-28 to 2025-05-11"
+}
+
+test "a season has to follow a pattern, and only one may" {
+  expect with_seasons("May 1 in works") == `"May 1 in works" isn't a date`
+  expect with_seasons("daily until May 2 in works") == `"May 2 in works" isn't a date`
+  expect with_seasons("never in works") == `"never" isn't a pattern of days`
+  expect with_seasons("daily in works outside except") == `"daily in works" isn't a pattern of days`
+}
+
 test "a date that occurs twice needs its year" {
   year = Calendar(dates("2023-12-10", "2024-12-14"), Set())
   expect days_or_problem("December 12", year)
@@ -58,9 +96,9 @@ test "a date that occurs twice needs its year" {
 test "any four of a note's words are read or refused, without a panic" {
   words = [
     "", "daily", "May 6", "5", "April", " ", ", ", "; ", " from ", " to ", " until ", ", except ",
-    ", also ",
+    ", also ", " in ", " outside works",
   ]
-  year = Calendar(dates("2025-04-28", "2025-05-11"), Set())
+  year = Calendar(dates("2025-04-28", "2025-05-11"), Set(), [season("works", "2025-05-01", "11")])
   for a in words {
     for b in words {
       for c in words {
