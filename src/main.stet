@@ -6,12 +6,13 @@ import system
 import time { Date, DayNumber }
 import ./amendments { Train, TrainError }
 import ./calendar { Calendar }
-import ./headers { Disagreement }
+import ./headers { Disagreement, Supplied }
 import ./pattern
 import ./period { Period }
 import ./reader
 import ./records { BadLine, Header, Record }
 import ./search
+import ./seasons { Seasons }
 
 // Applies amendments to train records, and describes each train's running days in a short note.
 type Command =
@@ -32,12 +33,17 @@ data NotesOptions {
 
 data ExpandOptions {
   holidays: List<cli.File>,     // holidays for notes whose period has no "=" line
+  seasons: List<cli.File>,      // seasons for notes whose period has no "=" line with that name
   files: List<cli.FileOrDash>,  // lists of notes (default: standard input)
 }
 
 Command is cli.Cli
 NotesOptions is cli.Cli { holidays as "--holidays FILE", files as "FILE" }
-ExpandOptions is cli.Cli { holidays as "--holidays FILE", files as "FILE" }
+
+ExpandOptions is cli.Cli {
+  holidays as "--holidays FILE", seasons as "--seasons FILE", files as "FILE"
+}
+
 RecordFiles is cli.Cli { files as "FILE" }
 
 data Place { source: Text, line_number: Int }
@@ -95,13 +101,35 @@ fn read_holidays(files: [cli.File]) -> Set<DayNumber> {
   holidays
 }
 
+fn read_seasons(files: [cli.File]) -> Seasons {
+  var seasons = Seasons()
+  for file in files {
+    read_file(file.path(), line => seasons.add(records.parse_season(line.bytes)))
+  }
+
+  seasons
+}
+
+fn read_supplied(holidays: [cli.File], seasons: [cli.File]) -> Supplied {
+  Supplied {
+    holidays: if holidays.is_empty() { none } else { some(read_holidays(holidays)) },
+    seasons: read_seasons(seasons),
+  }
+}
+
 fn explain(conflict: Disagreement, all_headers: [Header], places: [Place]) -> InputError {
   date = Date.from_day_number(conflict.day)
-  other = if conflict.other is some(at) { "at {places[at]}" } else { "in --holidays" }
-  message = if all_headers[conflict.at].holidays.has(conflict.day) {
-    "{date} is a holiday on this line, but not {other}"
+  header = all_headers[conflict.at]
+  (kind, option) = match header.topic {
+    :holidays => ("a holiday", "--holidays")
+    :season(name) => ("a day of \"{name}\"", "--seasons")
+  }
+
+  other = if conflict.other is some(at) { "at {places[at]}" } else { "in {option}" }
+  message = if header.days.has(conflict.day) {
+    "{date} is {kind} on this line, but not {other}"
   } else {
-    "{date} is a holiday {other}, but not on this line"
+    "{date} is {kind} {other}, but not on this line"
   }
 
   InputError { place: places[conflict.at], message }
@@ -111,9 +139,9 @@ fn expand_notes(input: ExpandOptions) -> List<Train> {
   claim if succeeds { reader.expand never failed }
 
   // No note is read with a calendar that ignores the headers.
-  claim before reader.expand(_, year) { last headers.Holidays.calendar returned year }
+  claim before reader.expand(_, year) { last headers.Settled.calendar returned year }
 
-  supplied = if input.holidays.is_empty() { none } else { some(read_holidays(input.holidays)) }
+  supplied = read_supplied(input.holidays, input.seasons)
 
   // A header may come after its notes, so none of them is expanded until every file has been read.
   var all_headers = List<Header>(), header_places = List<Place>(), notes = List<(List<u8>, Place)>()
@@ -131,7 +159,7 @@ fn expand_notes(input: ExpandOptions) -> List<Train> {
     }
   })
 
-  holidays = headers.settle(all_headers, supplied) catch conflict {
+  settled = headers.settle(all_headers, supplied) catch conflict {
     fail explain(conflict, all_headers, header_places)
   }
 
@@ -139,7 +167,7 @@ fn expand_notes(input: ExpandOptions) -> List<Train> {
   for (line, place) in notes {
     {
       listed = records.parse_listed_note(line)
-      runs = reader.expand(listed.note, holidays.calendar(listed.period))
+      runs = reader.expand(listed.note, settled.calendar(listed.period, reader.topics(listed.note)))
       trains.push(Train { number: listed.train, period: listed.period, runs })
     } catch e {
       fail InputError { place, message: e.message }
@@ -193,6 +221,7 @@ fn run(command: Command) -> Text {
     records.check_line_ending never failed
       and records.parse_record never failed
       and records.parse_holiday never failed
+      and records.parse_season never failed
       and records.parse_listed_note never failed
       and records.parse_header never failed
       and headers.settle never failed

@@ -495,3 +495,100 @@ test "a list that's cut off at any byte gives just its whole lines' days, or is 
     }
   })
 }
+
+const spring_break = "     = 2027-03-22 2027-04-04 school breaks: 2027-03-25 to 2027-03-29\n"
+const spring_works = "     = 2027-03-22 2027-04-04 works: 2027-03-23 to 2027-03-24, 2027-04-03\n"
+
+test "expand takes a season after any pattern, from a header wherever it stands" with scenarios {
+  with_tool(() => {
+    write_file(
+      "a",
+      """
+          9520 2027-03-22 2027-04-04 workdays outside school breaks until April 1, except March 23, also March 27
+           671 2027-03-22 2027-04-04 weekdays outside works; weekends in works
+           800 2027-03-22 2027-04-04 weekends and holidays in school breaks from March 27; Wednesdays in works
+             = 2027-03-22 2027-04-04 works: 2027-04-03, 2027-03-24, 2027-03-23
+
+        """,
+    )
+    write_file("b", spring_break + spring_works + easter)
+    stdout = """
+        9520 2027-03-22 2027-04-04 10100100111000
+         671 2027-03-22 2027-04-04 10011001111110
+         800 2027-03-22 2027-04-04 00100111000000
+
+      """
+    for files in ["a b", "b a"] {
+      expect run_command("expand {files}") == CommandResult { stdout }
+    }
+  })
+}
+
+test "expand takes a season from --seasons if its period has no header for it" with scenarios {
+  with_tool(() => {
+    write_file("school", "school holidays: 2027-02-15 to 2027-02-21, 2027-03-25 to 2027-03-29\n")
+    notes = """
+        9520 2027-02-08 2027-02-21 weekdays outside school holidays
+        9520 2027-03-22 2027-04-04 weekdays outside school holidays
+         671 2027-03-22 2027-04-04 daily outside works
+
+      """
+    stdout = """
+        9520 2027-02-08 2027-02-21 11111000000000
+        9520 2027-03-22 2027-04-04 11100000111100
+         671 2027-03-22 2027-04-04 10011111111101
+
+      """
+    input = spring_break.replace("breaks", "holidays") + spring_works + notes
+    expect run_command("expand --seasons school", input: input) == CommandResult { stdout }
+  })
+}
+
+test "a note is refused if its season has no day in its period" with scenarios {
+  with_tool(() => {
+    write_file("summer", "summer: 2027-06-01 to 2027-09-30\n")
+    complaint = "needs --seasons, with its days from 2027-03-22 to 2027-04-04"
+    daily = "   671 2027-03-22 2027-04-04 daily\n"
+    note = "  9520 2027-03-22 2027-04-04 weekdays outside summer\n"
+    other_period = "     = 2027-03-22 2027-04-05 summer: 2027-03-25\n"
+    for (options, line) in [("--seasons summer", daily), ("", daily), ("", other_period)] {
+      expect run_command("expand {options}", input: line + note)
+        == refusal(1, "standard input:2: \"summer\" {complaint}")
+    }
+
+    expect run_command("expand", input: easter + note.replace("summer", "holidays"))
+      == refusal(1, "standard input:2: \"holidays\" {complaint}")
+  })
+}
+
+test "--seasons has to agree with a header for one of its names, even if no note needs it"
+    with scenarios {
+  with_tool(() => {
+    write_file("list", spring_break + "   671 2027-03-22 2027-04-04 daily\n")
+    for (days, difference) in [
+      ("2027-02-15 to 2027-02-21, 2027-03-25 to 2027-03-26, 2027-03-29 to 2027-03-30", "03-27"),
+      ("2027-02-15", "03-25"),
+    ] {
+      write_file("school", "school breaks: {days}\n")
+      expect run_command("expand --seasons school list") == refusal(
+        1,
+        "list:1: 2027-{difference} is a day of \"school breaks\" on this line, but not in --seasons",
+      )
+    }
+
+    write_file("school", "school breaks: 2027-03-25 to 9999-12-31\n")
+    expect run_command("expand --seasons school list") == refusal(
+      1,
+      `list:1: 2027-03-30 is a day of "school breaks" in --seasons, but not on this line`,
+    )
+  })
+}
+
+test "two headers for one period and name have to agree, and don't add up" with scenarios {
+  with_tool(() => {
+    write_file("a", easter + spring_works + spring_break)
+    write_file("b", spring_break.replace("03-25 to 2027-03-29", "03-30"))
+    expect run_command("expand a b")
+      == refusal(1, `b:1: 2027-03-25 is a day of "school breaks" at a:3, but not on this line`)
+  })
+}

@@ -3,7 +3,7 @@ import time { month_names }
 import ./calendar { Calendar }
 import ./clause { Clause, Span }
 import ./pattern { Pattern, Side, no_days }
-import ./records { BadLine }
+import ./records { BadLine, Topic }
 
 fn problem(text: Str, complaint: Str) -> BadLine { BadLine { message: "\"{text}\" {complaint}" } }
 
@@ -115,6 +115,20 @@ fn read_clause(text: Str, year: Calendar) -> Clause {
     except: read_list(except, year),
     also: read_list(also, year),
   }
+}
+
+// Lists what a note depends on beside its period, and so the headers that it calls for.
+pub fn topics(note: Str) -> List<Topic> {
+  var found = List<Topic>()
+  for text in note.split_text(clause.clause_separator) {
+    heading = text.cut_text(clause.list_separator).0
+    (name, ending) =
+      pattern.cut_season(heading.cut_text(clause.from_word).0.cut_text(clause.until_word).0)
+    if pattern.mentions_holidays(name) { found.push_unique(:holidays) }
+    if ending is some((_, season)) { found.push_unique(:season(season)) }
+  }
+
+  found
 }
 
 spec fn has_train(clauses: [Clause], year: Calendar, at: Int) -> Bool {

@@ -110,3 +110,11 @@ test "any four of a note's words are read or refused, without a panic" {
     }
   }
 }
+
+test "a note's topics are its seasons, and the holidays if a pattern depends on them" {
+  expect topics("weekdays until May 2; May 6") == []
+  expect topics("workdays; Sundays and holidays from May 3") == [Topic.holidays]
+  expect topics("daily in school holidays, except May 1") == [Topic.season("school holidays")]
+  expect topics("daily in workdays until May 2; holidays outside a to b from May 3 to 5")
+    == [Topic.season("workdays"), :holidays, :season("a to b")]
+}

@@ -6,12 +6,13 @@
 //
 //       9512 2025-05-05 2025-05-11 weekdays
 //
-// In a list of notes, a header gives the holidays of the notes that have its period:
+// In a list of notes, a header gives the holidays or a season of the notes that have its period:
 //
 //          = 2025-05-01 2025-05-11 holidays: 2025-05-01, 2025-05-08
+//          = 2025-05-01 2025-05-11 works: 2025-05-03 to 2025-05-06
 import time { Date, DayNumber }
 import ./period { Period, max_days }
-import ./seasons { DateRange, SeasonLine }
+import ./seasons { DateRange, SeasonLine, days_within }
 
 pub table Kind | letter: u8 {
   train        | 'T'
@@ -28,7 +29,13 @@ pub data Record { kind: Kind, train: Number, issue: Number, period: Period, mark
 
 pub data ListedNote { train: Number, period: Period, note: Str }
 
-pub data Header { period: Period, holidays: Set<DayNumber> }
+// What a header lists the days of.
+pub type Topic = holidays | season(Text)
+
+pub data Header { period: Period, topic: Topic, days: Set<DayNumber> }
+
+// Headers with one key have to agree.
+pub fn Header.key(self) -> (Period, Topic) { (@period, @topic) }
 
 pub type BadLine { pub message: Text }
 
@@ -51,7 +58,7 @@ const note_offset = 29
 
 const header_field = Field { ..listed_train_field, name: "the =" }
 const header_mark = "     ="
-const header_label = "holidays:"
+const holidays_label = "holidays:"
 const date_separator = ", "
 const range_separator = " to "
 
@@ -197,25 +204,41 @@ pub fn parse_season(line: [u8]) -> SeasonLine {
 
 pub fn is_header(line: [u8]) -> Bool { line.starts_with(header_mark) }
 
-pub fn parse_header(line: [u8]) -> Header {
-  _ = header_field.read(line)
-  dates = read_period(line, listed_first_field, listed_last_field)
-  list = line[note_offset..].trim().strip_prefix(header_label)?.trim().utf8_lossy()
-    else fail BadLine { message: "column {note_offset + 1}: expected \"{header_label}\"" }
+fn check_within(dates: Period, day: DayNumber) {
+  if not dates.has(day) {
+    fail BadLine { message: "{Date.from_day_number(day)} isn't a day from {dates}" }
+  }
+}
+
+fn parse_listed_holidays(list: Str, dates: Period) -> Set<DayNumber> {
   if list.is_empty() { fail BadLine { message: "the line lists no holidays" } }
 
   var holidays = Set<DayNumber>()
   for text in list.split_text(date_separator) {
-    date = Date.parse(text)
-      else fail BadLine { message: "\"{text}\" has to be a date, as YYYY-MM-DD" }
-    if not dates.has(date.day_number()) {
-      fail BadLine { message: "{date} isn't a day from {dates}" }
-    }
-
-    holidays.add(date.day_number())
+    day = parse_date(text)
+    check_within(dates, day)
+    holidays.add(day)
   }
 
-  Header { period: dates, holidays }
+  holidays
+}
+
+pub fn parse_header(line: [u8]) -> Header {
+  _ = header_field.read(line)
+  dates = read_period(line, listed_first_field, listed_last_field)
+  rest = line[note_offset..].trim()
+  if rest.strip_prefix(holidays_label) is some(list) {
+    days = parse_listed_holidays(list.trim().utf8_lossy(), dates)
+    return Header { period: dates, topic: :holidays, days }
+  }
+
+  season = parse_season(rest)
+  for range in season.ranges {
+    check_within(dates, range.first)
+    check_within(dates, range.last)
+  }
+
+  Header { period: dates, topic: :season(season.name), days: days_within(season.ranges, dates) }
 }
 
 // The date may be followed by the holiday's name, in any encoding.
@@ -265,5 +288,5 @@ pub fn header_line(dates: Period, holidays: Set<DayNumber>) -> Text {
     if holidays.has(day) { listed.push("{Date.from_day_number(day)}") }
   }
 
-  output_line(header_mark, dates, "{header_label} {listed.join(date_separator)}")
+  output_line(header_mark, dates, "{holidays_label} {listed.join(date_separator)}")
 }

@@ -11,6 +11,16 @@ pub data SeasonLine { name: Text, ranges: List<DateRange> }
 // The ranges are kept as they were written, and only those of one period are turned into days.
 pub type Seasons { by_name: Map<Text, List<DateRange>> = Map() }
 
+pub spec fn Seasons.has_name(self, name: Str) -> Bool { @by_name.has(name) }
+
+pub spec fn includes(ranges: [DateRange], day: Int) -> Bool {
+  any range in ranges { range.first <= day <= range.last }
+}
+
+pub spec fn Seasons.has(self, name: Str, day: Int) -> Bool {
+  @by_name.get(name) is some(ranges) and includes(ranges, day)
+}
+
 pub fn Seasons.new() -> Seasons { Seasons {} }
 
 pub fn Seasons.add(edit self, line: SeasonLine) {
