@@ -31,6 +31,11 @@ pub fn Supplied.days(self, dates: Period, topic: Topic) -> Set<DayNumber>? {
   }
 }
 
+// The calendar that notes are written with.
+pub fn Supplied.calendar(self, dates: Period) -> Calendar {
+  Calendar(dates, @days(dates, :holidays) else Set(), @seasons.all(dates))
+}
+
 fn days_among(holidays: Set<DayNumber>, dates: Period) -> Set<DayNumber> {
   var days = Set<DayNumber>()
   for day in dates.first..dates.last + 1 {

@@ -5,12 +5,10 @@ import parallel
 import system
 import time { Date, DayNumber }
 import ./amendments { Train, TrainError }
-import ./calendar { Calendar }
 import ./headers { Disagreement, Supplied }
-import ./pattern
 import ./period { Period }
 import ./reader
-import ./records { BadLine, Header, Record }
+import ./records { BadLine, Header, Record, Topic }
 import ./search
 import ./seasons { Seasons }
 
@@ -27,6 +25,7 @@ data RecordFiles {
 
 data NotesOptions {
   holidays: List<cli.File>,  // holidays that notes may refer to, one YYYY-MM-DD on each line
+  seasons: List<cli.File>,   // seasons that notes may name, as in "works: 2027-03-01 to 2027-03-07"
   // train records and amendments, in any order (default: standard input)
   files: List<cli.FileOrDash>,
 }
@@ -38,7 +37,10 @@ data ExpandOptions {
 }
 
 Command is cli.Cli
-NotesOptions is cli.Cli { holidays as "--holidays FILE", files as "FILE" }
+
+NotesOptions is cli.Cli {
+  holidays as "--holidays FILE", seasons as "--seasons FILE", files as "FILE"
+}
 
 ExpandOptions is cli.Cli {
   holidays as "--holidays FILE", seasons as "--seasons FILE", files as "FILE"
@@ -184,32 +186,37 @@ fn list_days(trains: [Train]) -> Text {
 }
 
 // Many trains run on the same days, and share one search.
-fn describe_all(trains: [Train], holidays: Set<DayNumber>) -> List<Text> {
+fn describe_all(trains: [Train], supplied: Supplied) -> List<Text> {
   // Each train still gets the note that a search of its own would find.
   claim result.size == trains.size
   claim every at, train in trains {
-    result[at] == search.describe(Calendar(train.period, holidays), train.runs)
+    result[at] == search.describe(supplied.calendar(train.period), train.runs)
   }
 
   schedules: List<(Period, List<Bool>)> =
     Set.of(trains.map(train => (train.period, train.runs))).keys()
   notes = Map.of_pairs(parallel.map(schedules, schedule => {
-    (schedule, search.describe(Calendar(schedule.0, holidays), schedule.1))
+    (schedule, search.describe(supplied.calendar(schedule.0), schedule.1))
   }))
 
   trains.map(train => notes.get((train.period, train.runs)) else panic("every train was described"))
 }
 
 // The headers come first, so that a list that's cut off never has a note without its header.
-fn list_notes(trains: [Train], holidays: Set<DayNumber>) -> Text {
-  var listing = "", needing_header = Set<Period>()
-  for at, note in describe_all(trains, holidays) {
+fn list_notes(trains: [Train], supplied: Supplied) -> Text {
+  var listing = "", needed = Set<(Period, Topic)>()
+  for at, note in describe_all(trains, supplied) {
     listing.add(records.listing_line(trains[at].number, trains[at].period, note))
-    if pattern.mentions_holidays(note) { needing_header.add(trains[at].period) }
+    for topic in reader.topics(note) { needed.add((trains[at].period, topic)) }
   }
 
-  periods = needing_header.keys().sorted_by(dates => (dates.first, dates.last))
-  periods.map(dates => records.header_line(dates, holidays)).join("") + listing
+  keys = needed.keys().sorted_by(((dates, topic)) => (dates.first, dates.last, topic.sort_key()))
+  header_lines = keys.map(((dates, topic)) => {
+    days = supplied.days(dates, topic) else panic("a note only names what was supplied")
+    records.header_line(Header { period: dates, topic, days })
+  })
+
+  header_lines.join("") + listing
 }
 
 // Returns the whole output, so that nothing is printed if any of the input is refused.
@@ -235,7 +242,8 @@ fn run(command: Command) -> Text {
   }
 
   match command {
-    :notes(input) => list_notes(read_trains(input.files), read_holidays(input.holidays))
+    :notes(input) =>
+      list_notes(read_trains(input.files), read_supplied(input.holidays, input.seasons))
     :days(input) => list_days(read_trains(input.files))
     :expand(input) => list_days(expand_notes(input))
   }

@@ -592,3 +592,105 @@ test "two headers for one period and name have to agree, and don't add up" with 
       == refusal(1, `b:1: 2027-03-25 is a day of "school breaks" at a:3, but not on this line`)
   })
 }
+
+const spring_holidays = "2027-01-01\n2027-03-26 Good Friday\n2027-03-29 Easter Monday\n2027-05-01\n"
+
+test "notes names seasons, and prints their days in each period that needs them" with scenarios {
+  with_tool(() => {
+    write_file("holidays", spring_holidays)
+    write_file(
+      "a",
+      """
+        # spring term
+        school breaks: 2027-03-25 to 2027-03-29, 2027-02-15 to 2027-02-19
+        summer: 2027-06-01 to 2027-09-30
+
+        """,
+    )
+    write_file(
+      "b",
+      """
+        school breaks: 2027-02-18 to 2027-02-20, 2027-01-29, 2026-12-23 to 2027-01-03
+
+        school breaks: 2027-02-21, 2027-03-11 to 2027-03-12
+        works: 2027-03-02
+        """,
+    )
+    input = """
+      T   9520      1 2027-01-25 2027-04-04 1111000111110011111000000000111110011111001110000111110011100000111100
+      T   9522      1 2027-01-25 2027-04-04 0000100000000000000001111100000000000000000001100000000000010000000000
+      T   9524      1 2027-01-25 2027-04-04 1111000111111010111000000000111110011111001110000111110011100000000000
+      T    671      1 2027-01-25 2027-04-04 1111111111111111111111111111111111111111111111111111111111111111111111
+      T  17904      1 2027-01-25 2027-02-17 000010000000000000000111
+      T   9512      1 2027-03-01 2027-03-07 1111100
+      """
+    stdout = """
+           = 2027-01-25 2027-02-17 school breaks: 2027-01-29, 2027-02-15 to 2027-02-17
+           = 2027-01-25 2027-04-04 holidays: 2027-03-26, 2027-03-29
+           = 2027-01-25 2027-04-04 school breaks: 2027-01-29, 2027-02-15 to 2027-02-21, 2027-03-11 to 2027-03-12, 2027-03-25 to 2027-03-29
+         671 2027-01-25 2027-04-04 daily
+        9512 2027-03-01 2027-03-07 weekdays
+        9520 2027-01-25 2027-04-04 weekdays outside school breaks
+        9522 2027-01-25 2027-04-04 workdays in school breaks
+        9524 2027-01-25 2027-04-04 weekdays outside school breaks until March 24, except February 9, also February 6
+       17904 2027-01-25 2027-02-17 daily in school breaks
+
+      """
+    expect run_command("notes --holidays holidays --seasons a --seasons b", input: input)
+      == CommandResult { stdout }
+  })
+}
+
+const midweeks =
+  "2027-03-02 to 2027-03-04, 2027-03-16 to 2027-03-18, 2027-04-06 to 2027-04-08, 2027-04-13"
+
+const odd_days = "2027-03-08, 2027-03-19, 2027-03-27, 2027-04-10, 2027-04-15"
+const seasonal_trains = """
+  T      1      1 2027-03-01 2027-04-18 0111000000000001110000000000000000001110000100000
+  T      2      1 2027-03-01 2027-04-18 1111111011111111110111111101111111111111011110111
+  """
+
+test "seasons tie in ASCII order, and their names call for no holidays" with scenarios {
+  with_tool(() => {
+    write_file("holidays", spring_holidays)
+    write_file(
+      "seasons",
+      "winter holidays: {midweeks}\nschool holidays: {midweeks}\nback to work: {odd_days}\n",
+    )
+    stdout = """
+           = 2027-03-01 2027-04-18 back to work: {odd_days}
+           = 2027-03-01 2027-04-18 school holidays: {midweeks}
+           1 2027-03-01 2027-04-18 daily in school holidays
+           2 2027-03-01 2027-04-18 daily outside back to work
+
+      """
+    expect run_command("notes --seasons seasons --holidays holidays", input: seasonal_trains)
+      == CommandResult { stdout }
+  })
+}
+
+test "a period's headers begin with the holidays, and go on by name" with scenarios {
+  with_tool(() => {
+    write_file("holidays", odd_days.replace(", ", "\n"))
+    write_file("seasons", "a b: {midweeks}\na: 2027-03-01, 2027-03-10, 2027-04-18\n")
+    input = "{seasonal_trains}\nT      3      1 2027-03-01 2027-04-18 1000000001{"0".repeat(38)}1"
+    lines = run_command("notes --seasons seasons --holidays holidays", input: input).stdout.lines()
+    expect lines.map(line => line[29..].cut(':').0)
+      == ["holidays", "a", "a b", "daily in a b", "daily but not holidays", "daily in a"]
+  })
+}
+
+test "a bad line in a season file is named, and nothing is printed" with scenarios {
+  with_tool(() => {
+    write_file("seasons.txt", "summer: 2027-06-01 to 2027-09-30\nworks in march: 2027-03-23\n")
+    for (command, input) in [
+      ("notes", "T    671      1 2027-03-22 2027-04-04 11111111111111\n"),
+      ("expand", "   671 2027-03-22 2027-04-04 daily\n"),
+    ] {
+      expect run_command("{command} --seasons seasons.txt", input: input)
+        == refusal(1, `seasons.txt:2: the name "works in march" can't have the word "in"`)
+      expect run_command("{command} --seasons missing", input: input)
+        == refusal(2, "missing: no such file or folder")
+    }
+  })
+}

@@ -3,7 +3,7 @@
 // end, is for whole years, and is itself compared with the first.
 import time { Date, month_names }
 
-pub data ModelDay { date: Date, is_holiday: Bool, runs: Bool }
+pub data ModelDay { date: Date, is_holiday: Bool, seasons: List<Text>, runs: Bool }
 
 // What a holiday does is none if it counts as its weekday.
 data ModelPattern { weekdays: List<Bool>, on_holidays: Bool? }
@@ -59,7 +59,7 @@ fn ModelPattern.name(self) -> Text {
   }
 }
 
-fn model_patterns(days: [ModelDay]) -> List<(Text, List<Bool>)> {
+fn weekly_patterns(days: [ModelDay]) -> List<(Text, List<Bool>)> {
   var patterns = List<(Text, List<Bool>)>()
   for bits in 0..128 {
     for on_holidays in [none, some(true), some(false)] {
@@ -71,6 +71,29 @@ fn model_patterns(days: [ModelDay]) -> List<(Text, List<Bool>)> {
       }
 
       patterns.push((pattern.name(), days.map(day => pattern.has(day))))
+    }
+  }
+
+  patterns
+}
+
+fn season_names(days: [ModelDay]) -> List<Text> { Set.of(days.flat_map(day => day.seasons)).keys() }
+
+fn model_patterns(days: [ModelDay]) -> List<(Text, List<Bool>)> {
+  var patterns = weekly_patterns(days)
+  for season in season_names(days) {
+    for (name, matches) in weekly_patterns(days) {
+      for (word, is_inside) in [("in", true), ("outside", false)] {
+        patterns.push(
+          (
+            "{name} {word} {season}",
+            List.filled_by(
+              days.size,
+              at => matches[at] and days[at].seasons.has(season) == is_inside,
+            ),
+          )
+        )
+      }
     }
   }
 

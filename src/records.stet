@@ -32,6 +32,11 @@ pub data ListedNote { train: Number, period: Period, note: Str }
 // What a header lists the days of.
 pub type Topic = holidays | season(Text)
 
+// Holidays come first, and then seasons by name.
+pub fn Topic.sort_key(self) -> Text {
+  if self is :season(name) { name } else { "" }
+}
+
 pub data Header { period: Period, topic: Topic, days: Set<DayNumber> }
 
 // Headers with one key have to agree.
@@ -281,12 +286,27 @@ pub fn listing_line(train: Int, dates: Period, days: Str) -> Text {
   output_line("{train}", dates, days)
 }
 
-// Lists those of the holidays that are in the period.
-pub fn header_line(dates: Period, holidays: Set<DayNumber>) -> Text {
-  var listed = List<Text>()
-  for day in dates.first..=dates.last {
-    if holidays.has(day) { listed.push("{Date.from_day_number(day)}") }
+fn range_text(range: DateRange) -> Text {
+  first = Date.from_day_number(range.first)
+  if range.first == range.last { return "{first}" }
+  "{first}{range_separator}{Date.from_day_number(range.last)}"
+}
+
+// Lists those of the days that are in the period. Only a season's form ranges.
+pub fn header_line(header: Header) -> Text {
+  var ranges = List<DateRange>()
+  for day in header.period.first..=header.period.last {
+    if not header.days.has(day) { continue }
+    var first = day
+    if header.topic is :season(_) and ranges.last() is some(before) and before.last == day - 1 {
+      first = before.first
+      _ = ranges.pop()
+    }
+
+    ranges.push(DateRange { first, last: day })
   }
 
-  output_line(header_mark, dates, "{holidays_label} {listed.join(date_separator)}")
+  label = if header.topic is :season(name) { "{name}:" } else { "{holidays_label}" }
+  list = ranges.map(range => range_text(range)).join(date_separator)
+  output_line(header_mark, header.period, "{label} {list}")
 }

@@ -6,7 +6,7 @@
 // Millions of clauses may be tried, so they're measured without being written.
 import ./calendar { Calendar }
 import ./clause { Span }
-import ./pattern { Pattern, all_patterns, no_days }
+import ./pattern { Pattern, Relation, Side, all_patterns, no_days }
 import ./reader
 
 data Candidate { pattern: Pattern, name_size: Size }
@@ -19,6 +19,26 @@ fn candidates(has_holidays: Bool) -> List<Candidate> {
 const plain_candidates = candidates(false)
 const holiday_candidates = candidates(true)
 const dates_only = Candidate { pattern: no_days, name_size: 0 }
+
+// Every pattern, alone and then on each side of each season.
+fn candidates_for(year: Calendar) -> List<Candidate> {
+  weekly: [Candidate] = if year.has_holidays() { holiday_candidates } else { plain_candidates }
+  var all = copy weekly
+  for season in 0..year.seasons.size {
+    for relation in Relation.all {
+      side = Side { relation, season }
+      side_size = side.text(year).size
+      for each in weekly {
+        all.push(Candidate {
+          pattern: Pattern { ..each.pattern, side },
+          name_size: each.name_size + side_size,
+        })
+      }
+    }
+  }
+
+  all
+}
 
 // The size of a clause's list of exceptions or extra days, as its days are added in order.
 type ListSize {
@@ -126,7 +146,7 @@ fn Search.try_spans(edit self, start: Size, first: Size, candidate: Candidate) {
 }
 
 fn Search.measure_notes(edit self) {
-  patterns: [Candidate] = if @year.has_holidays() { holiday_candidates } else { plain_candidates }
+  patterns = candidates_for(@year)
   first_running = @next_running[0]
   for start in first_running..@runs.size {
     if @prefixes[start].size >= @prefixes[@runs.size].size { continue }

@@ -1,5 +1,6 @@
 import random
 import time { Date, DayNumber }
+import ./calendar { Season }
 import ./helpers { dates, day }
 import ./model { ModelDay, bounded_model_note, model_note }
 import ./period { Period }
@@ -70,10 +71,11 @@ test "a note has a year where a date occurs twice" {
   expect reworded(note, long_year) == note
 }
 
-fn model_days(year: Calendar, runs: [Bool]) -> List<ModelDay> {
+fn model_days(year: Calendar, runs: [Bool], seasons: [Season] = []) -> List<ModelDay> {
   List.filled_by(runs.size, at => {
     date = Date.from_day_number(year.period.first + at)
-    ModelDay { date, is_holiday: year.days[at].is_holiday, runs: runs[at] }
+    names = seasons.filter(season => season.days.has(date.day_number())).map(season => season.name)
+    ModelDay { date, is_holiday: year.days[at].is_holiday, seasons: names, runs: runs[at] }
   })
 }
 
@@ -215,4 +217,95 @@ test "a clause is measured without the month that its span doesn't repeat" {
 test "a clause isn't given up while its last range could still get shorter" {
   expect reworded("weekdays, except February 4, 5, July 7 to November 17, also July 5")
     == "weekdays and holidays, except February 4, 5, July 6 to November 17"
+}
+
+fn with_seasons(year: Calendar, seasons: [Season]) -> Calendar {
+  holidays = year.days.filter(each_day => each_day.is_holiday)
+  Calendar(year.period, Set.of(holidays.map(holiday => holiday.date.day_number())), seasons)
+}
+
+// Seasons of a few stretches each, which may reach beyond the period. Short names get used more.
+fn random_seasons(year: Calendar, edit rng: random.Rng, count: Int) -> List<Season> {
+  var names: List<Text> = ["a", "b", "a b", "to", "works", "school holidays"]
+  var seasons = List<Season>()
+  rng.shuffle(edit names)
+  for name in names[..count] {
+    var days = Set<DayNumber>()
+    for _ in 0..rng.between(2, 7) {
+      first = year.period.first + rng.between(-3, year.size())
+      for number in first..first + rng.between(1, year.size() / 8 + 1) { days.add(number) }
+    }
+
+    seasons.push(Season { name, days })
+  }
+
+  seasons
+}
+
+// One weekly pattern outside a season and another in it. Then perhaps the same for another season
+// from some day on, and some days changed.
+fn seasonal_runs(
+  year: Calendar,
+  seasons: [Season],
+  edit rng: random.Rng,
+  changes: Int,
+) -> List<Bool> {
+  var runs = List.filled(year.size(), false)
+  for part in 0..if rng.chance(0.7) { 1 } else { 2 } {
+    season = seasons[rng.below(seasons.size)]
+    sides = List.filled_by(2, _ => {
+      word = rng.choice(["daily", "weekdays", "workdays", "weekends", "never", "never", ""]) else ""
+      if word == "" { rng.choice(all_patterns(true)) } else { pattern.parse(word) }
+    })
+
+    first = if part == 0 { 0 } else { rng.below(runs.size) }
+    for at in first..runs.size {
+      side = if season.days.has(year.period.first + at) { 1 } else { 0 }
+      runs[at] = sides[side] is some(weekly) and weekly.matches(year.days[at])
+    }
+  }
+
+  for _ in 0..changes { runs[rng.below(runs.size)] = rng.chance(0.5) }
+  runs
+}
+
+fn random_weeks(edit rng: random.Rng, size: Int) -> Calendar {
+  first = day(rng.choice(["2024-12-15", "2025-04-14", "2025-09-10"]) else "") + rng.below(7)
+  holidays =
+    Set.of(List.filled_by(rng.choice([0, 0, 3]) else 0, _ => DayNumber(first + rng.below(size))))
+  Calendar(Period { first, last: first + size - 1 }, holidays)
+}
+
+test "the note is the model's, over five weeks with named seasons" {
+  set_time_limit(120s)
+  var rng = random.new(each(0..30))
+  weeks = random_weeks(edit rng, 35)
+  seasons = random_seasons(weeks, edit rng, rng.between(1, 2))
+  runs = seasonal_runs(weeks, seasons, edit rng, changes: rng.below(4))
+  days = model_days(weeks, runs, seasons)
+  note = model_note(days)
+  expect describe(with_seasons(weeks, seasons), runs) == note
+  expect bounded_model_note(days) == note
+}
+
+test "the note is the model's, over a whole year with named seasons" {
+  set_time_limit(120s)
+  var rng = random.new(each(0..16))
+  year = random_year(edit rng)
+  seasons = random_seasons(year, edit rng, rng.between(1, 2))
+  runs = seasonal_runs(year, seasons, edit rng, changes: rng.choice([0, 2, 6]) else 0)
+  expect describe(with_seasons(year, seasons), runs)
+    == bounded_model_note(model_days(year, runs, seasons))
+}
+
+test "seasons never make a note longer, or change one that names none" (seed: u16) {
+  set_time_limit(120s)
+  var rng = random.new(seed)
+  weeks = random_weeks(edit rng, rng.between(1, 70))
+  seasons = random_seasons(weeks, edit rng, rng.between(1, 4))
+  runs = seasonal_runs(weeks, seasons, edit rng, changes: rng.below(8))
+  plain = describe(weeks, runs)
+  note = describe(with_seasons(weeks, seasons), runs)
+  expect note.size <= plain.size
+  expect note == plain or note.contains(" in ") or note.contains(" outside ")
 }

@@ -1,5 +1,6 @@
 // The named sets of days that --seasons supplies, such as school breaks.
 import time { DayNumber }
+import ./calendar { Season }
 import ./period { Period }
 
 // Both ends are included. Unlike a Period, it may be centuries long.
@@ -39,4 +40,8 @@ pub fn days_within(ranges: [DateRange], dates: Period) -> Set<DayNumber> {
 // Returns the season's days within the period, or none if no line has that name.
 pub fn Seasons.days(self, name: Str, dates: Period) -> Set<DayNumber>? {
   days_within(try @by_name.get(name), dates)
+}
+
+pub fn Seasons.all(self, dates: Period) -> List<Season> {
+  @by_name.map((name, ranges) => Season { name, days: days_within(ranges, dates) })
 }
