@@ -1,5 +1,5 @@
 // A note is a list of clauses, and a train runs on each day that one of them covers.
-import ./calendar { Calendar }
+import ./calendar { Calendar, Day }
 import ./pattern { Pattern, no_days }
 
 // Days in a row, as positions in the period. Both ends are included.
@@ -57,17 +57,34 @@ fn first_streak(runs: [Bool], span: Span) -> Span {
   Span { first: span.first, last }
 }
 
+// The days that a clause's lists correct. In a pair, such as "weekdays outside works; weekends in
+// works", each clause leaves the other side of the season to the other.
+pub type Reach = whole_span | own_side
+
+pub fn is_corrected(pattern: Pattern, reach: Reach, day: Day, is_running: Bool) -> Bool {
+  pattern.matches(day) != is_running and (reach == :whole_span or pattern.is_on_side(day))
+}
+
 // The dates or the range that a note has to list, to correct the pattern in this streak.
-fn corrections(year: Calendar, pattern: Pattern, streak: Span, is_running: Bool) -> List<Span> {
+fn corrections(
+  year: Calendar,
+  pattern: Pattern,
+  reach: Reach,
+  streak: Span,
+  is_running: Bool,
+) -> List<Span> {
   require streak.last < year.size()
   claim every span in result { streak.first <= span.first and span.last <= streak.last }
   claim every at in streak.first..streak.last + 1 {
-    if pattern.includes(year.days[at]) != is_running { lists(result, at) }
+    if pattern.includes(year.days[at]) != is_running
+        and (reach == :whole_span or pattern.has_on_its_side(year.days[at])) {
+      lists(result, at)
+    }
   }
 
   var wrong_days = List<Span>()
   for at in streak.first..streak.last + 1 {
-    if pattern.matches(year.days[at]) != is_running {
+    if is_corrected(pattern, reach, year.days[at], is_running) {
       wrong_days.push(Span { first: at, last: at })
     }
   }
@@ -76,11 +93,23 @@ fn corrections(year: Calendar, pattern: Pattern, streak: Span, is_running: Bool)
   [Span { first: wrong_days[0].first, last: wrong_days[wrong_days.size - 1].last }]
 }
 
-// Returns the clause with this pattern that covers exactly the running days in the span.
-pub fn fit(year: Calendar, runs: [Bool], pattern: Pattern, span: Span) -> Clause {
+// Returns the clause with this pattern that covers exactly the running days in the span, or those
+// of them that are within its reach.
+pub fn fit(
+  year: Calendar,
+  runs: [Bool],
+  pattern: Pattern,
+  span: Span,
+  reach: Reach = :whole_span,
+) -> Clause {
   require runs.size == year.size(), span.last < runs.size
   claim every at in 0..runs.size {
-    result.runs_on(year, at) == (runs[at] and span.first <= at <= span.last)
+    if reach == :whole_span or pattern.has_on_its_side(year.days[at]) {
+      result.runs_on(year, at) == (runs[at] and span.first <= at <= span.last)
+    } else {
+      // A range may pass over the other side.
+      runs[at] or not result.runs_on(year, at)
+    }
   }
 
   // Someone who only reads the lists isn't misled either.
@@ -91,12 +120,19 @@ pub fn fit(year: Calendar, runs: [Bool], pattern: Pattern, span: Span) -> Clause
   var except = List<Span>(), also = List<Span>(), next = span.first
   while next <= span.last {
     streak = first_streak(runs, Span { first: next, last: span.last })
-    entries = corrections(year, pattern, streak, runs[next])
+    entries = corrections(year, pattern, reach, streak, runs[next])
     if runs[next] { also.append(entries) } else { except.append(entries) }
     next = streak.last + 1
   }
 
   Clause { pattern, span, except, also }
+}
+
+// Returns one clause of a pair.
+pub fn fit_side(year: Calendar, runs: [Bool], pattern: Pattern) -> Clause {
+  require runs.size == year.size()
+
+  fit(year, runs, pattern, Span { first: 0, last: runs.size - 1 }, :own_side)
 }
 
 fn list_text(spans: [Span], year: Calendar) -> Text {

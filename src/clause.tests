@@ -32,6 +32,21 @@ test "a clause with a season corrects the days on both sides of it" {
     == "weekdays outside works until May 7, except April 29, also May 2"
 }
 
+fn paired(digits: Str, name: Str, relation: Relation) -> Text {
+  weekly = pattern.parse(name) else no_days
+  fit_side(fortnight(), marks(digits), Pattern { ..weekly, side: Side { relation, season: 0 } })
+    .text(fortnight())
+}
+
+test paired {
+  "10101011110010", "weekdays", :outside => "weekdays outside works, except April 29, May 8, also May 10"
+  "10101011110010", "weekends", :inside  => "weekends in works, except May 3, also May 2"
+  "10000000111100", "weekdays", :outside => "weekdays outside works, except April 29 to May 5"
+  "10010000111100", "weekdays", :outside => "weekdays outside works, except April 29, 30, May 5"
+  "00000111111100", "Sundays", :inside   => "Sundays in works, also May 3, 9"
+  "00001111111100", "Sundays", :inside   => "Sundays in works, also May 2 to 9"
+}
+
 type Position = Int where 0 <= it < 14
 
 test "a clause reads back as the running days in its span" (

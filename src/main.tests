@@ -694,3 +694,23 @@ test "a bad line in a season file is named, and nothing is printed" with scenari
     }
   })
 }
+
+test "a note may be a pair, whose clauses each correct their own side" with scenarios {
+  with_tool(() => {
+    works = "works: 2027-03-01 to 2027-03-07, 2027-03-15 to 2027-03-21, 2027-03-29 to 2027-04-04, 2027-04-12 to 2027-04-18"
+    write_file("works", "{works}\n")
+    input = """
+      T   9512      1 2027-02-22 2027-04-25 111110000000111111100000001111111000000011111110000000111111100
+      T   9514      1 2027-02-22 2027-04-25 111110000000111101100000001111111000000111111110000000111111100
+      T   9516      1 2027-02-22 2027-04-25 111110011111001101100111110011111001111100111110011111001111100
+      """
+    stdout = """
+           = 2027-02-22 2027-04-25 {works}
+        9512 2027-02-22 2027-04-25 weekdays outside works; weekends in works
+        9514 2027-02-22 2027-04-25 weekdays outside works, except March 10; weekends in works, also April 2
+        9516 2027-02-22 2027-04-25 weekdays, except March 10
+
+      """
+    expect run_command("notes --seasons works", input: input) == CommandResult { stdout }
+  })
+}

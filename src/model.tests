@@ -169,6 +169,27 @@ fn clause_text(days: [ModelDay], name: Str, matches: [Bool], first: Int, last: I
   text
 }
 
+// Every clause for one side of a pair. Its lists take a day of the other side as already right.
+fn side_texts(days: [ModelDay], season: Str, word: Str) -> List<Text> {
+  weekly_patterns(days).map(((name, matches)) => {
+    expected = List.filled_by(days.size, at => {
+      if days[at].seasons.has(season) == (word == "in") { matches[at] } else { days[at].runs }
+    })
+
+    clause_text(days, "{name} {word} {season}", expected, 0, days.size - 1)
+  })
+}
+
+fn best_of(notes: [Text]) -> Text {
+  notes.min_by(note => (note.size, note[..])) else panic("there's always a note")
+}
+
+fn best_pairs(days: [ModelDay]) -> List<Text> {
+  season_names(days).map(season => {
+    "{best_of(side_texts(days, season, "outside"))}; {best_of(side_texts(days, season, "in"))}"
+  })
+}
+
 pub fn model_note(days: [ModelDay]) -> Text {
   running = List.filled_by(days.size, at => at).filter(at => days[at].runs)
   if running.is_empty() { return "never" }
@@ -195,10 +216,10 @@ pub fn model_note(days: [ModelDay]) -> Text {
       }
     }
 
-    best[i] = notes.min_by(note => (note.size, note[..])) else panic("there's a list of dates")
+    best[i] = best_of(notes)
   }
 
-  best[0]
+  best_of(best_pairs(days) + [best[0]])
 }
 
 // A lower limit on a clause's size, as its span grows by a day at a time. It only counts the first
@@ -264,5 +285,5 @@ pub fn bounded_model_note(days: [ModelDay]) -> Text {
     }
   }
 
-  best
+  best_of(best_pairs(days) + [best])
 }

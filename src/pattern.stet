@@ -60,12 +60,16 @@ pub spec fn Pattern.includes(self, day: Day) -> Bool {
   }
 }
 
-pub fn Side.has(self, day: Day) -> Bool { day.is_in_season[@season] == (@relation == :inside) }
+// A pattern that names no season has every day on its side.
+pub fn Pattern.is_on_side(self, day: Day) -> Bool {
+  side = @side else return true
+  day.is_in_season[side.season] == (side.relation == :inside)
+}
 
 pub fn Pattern.matches(self, day: Day) -> Bool {
   claim result == @includes(day)
 
-  if @side is some(side) and not side.has(day) { return false }
+  if not @is_on_side(day) { return false }
   if day.is_holiday and @holidays != :ignored { return @holidays == :included }
   (@weekdays & only(day.weekday)) != 0
 }

@@ -4,6 +4,9 @@
 // so only the spans and their patterns have to be chosen. That's a shortest path: each clause leads
 // from the first running day that's still to be described to the next such day, or to the end.
 // Millions of clauses may be tried, so they're measured without being written.
+//
+// A pair, such as "weekdays outside works; weekends in works", is a path of one step. Its clauses
+// don't affect each other, so each is chosen by itself.
 import ./calendar { Calendar }
 import ./clause { Span }
 import ./pattern { Pattern, Relation, Side, all_patterns, no_days }
@@ -20,20 +23,23 @@ const plain_candidates = candidates(false)
 const holiday_candidates = candidates(true)
 const dates_only = Candidate { pattern: no_days, name_size: 0 }
 
+fn weekly_candidates(year: Calendar) -> [Candidate] {
+  if year.has_holidays() { holiday_candidates } else { plain_candidates }
+}
+
+// `side_size` is the size of " in works".
+fn Candidate.on(self, side: Side, side_size: Size) -> Candidate {
+  Candidate { pattern: Pattern { ..@pattern, side }, name_size: @name_size + side_size }
+}
+
 // Every pattern, alone and then on each side of each season.
 fn candidates_for(year: Calendar) -> List<Candidate> {
-  weekly: [Candidate] = if year.has_holidays() { holiday_candidates } else { plain_candidates }
-  var all = copy weekly
+  var all = copy weekly_candidates(year)
   for season in 0..year.seasons.size {
     for relation in Relation.all {
       side = Side { relation, season }
       side_size = side.text(year).size
-      for each in weekly {
-        all.push(Candidate {
-          pattern: Pattern { ..each.pattern, side },
-          name_size: each.name_size + side_size,
-        })
-      }
+      for weekly in weekly_candidates(year) { all.push(weekly.on(side, side_size)) }
     }
   }
 
@@ -72,6 +78,30 @@ fn ListSize.add(edit self, year: Calendar, at: Size) {
   @last_day = at
 }
 
+// The sizes of both of a clause's lists, as its span grows by a day at a time.
+data ListSizes { except: ListSize, also: ListSize }
+
+fn ListSizes.new(has_heading: Bool) -> ListSizes {
+  ListSizes {
+    except: ListSize { label_size: clause.except_label.size },
+    also: ListSize { label_size: if has_heading { clause.also_label.size } else { 0 } },
+  }
+}
+
+fn ListSizes.add_day(edit self, year: Calendar, at: Size, is_running: Bool, is_listed: Bool) {
+  if is_running {
+    @except.days_in_streak = 0
+    if is_listed { @also.add(year, at) }
+  } else {
+    @also.days_in_streak = 0
+    if is_listed { @except.add(year, at) }
+  }
+}
+
+fn ListSizes.size(self) -> Int { @except.size + @also.size }
+
+fn ListSizes.settled_size(self) -> Int { @except.settled_size + @also.settled_size }
+
 // The size of " from May 1", or of nothing.
 fn opening_size(year: Calendar, first: Size) -> Int {
   if first == 0 { 0 } else { clause.from_word.size + year.spell(first).size }
@@ -91,15 +121,26 @@ data Step { start: Size, pattern: Pattern, span: Span }
 // a separator after each clause, and the last clause of each.
 data Prefix { size: Int = Int.max_value(), last_steps: List<Step> = [] }
 
-fn Prefix.offer(edit self, size: Int, step: Step) {
-  if size > @size { return }
+fn Prefix.shorten(edit self, size: Int) {
   if size < @size { @last_steps.clear() }
   @size = size
+}
+
+fn Prefix.offer(edit self, size: Int, step: Step) {
+  if size > @size { return }
+  @shorten(size)
   @last_steps.push(step)
 }
 
-// Both lists have an item for each day, and one for the end of the period.
-type Search { year: read Calendar, runs: [Bool], next_running: List<Size>, prefixes: List<Prefix> }
+// `next_running` and `prefixes` have an item for each day, and one for the end of the period. Each
+// of `pairs` was as short as any note when it was found.
+type Search {
+  year: read Calendar,
+  runs: [Bool],
+  next_running: List<Size>,
+  prefixes: List<Prefix>,
+  pairs: List<Text> = [],
+}
 
 fn Search.new(year: Calendar, runs: [Bool]) -> Search {
   var next_running: List<Size> = List.filled(runs.size + 1, runs.size)
@@ -121,28 +162,59 @@ fn Search.try_spans(edit self, start: Size, first: Size, candidate: Candidate) {
     fixed_size += candidate.name_size + opening_size(@year, first)
   }
 
-  var except = ListSize { label_size: clause.except_label.size }
-  var also = ListSize { label_size: if has_heading { clause.also_label.size } else { 0 } }
+  var lists = ListSizes(has_heading)
   for at in first..end {
-    if fixed_size + except.settled_size + also.settled_size > @prefixes[end].size { return }
+    if fixed_size + lists.settled_size() > @prefixes[end].size { return }
     is_running = @runs[at]
     is_match = candidate.pattern.matches(@year.days[at])
-    if is_running {
-      except.days_in_streak = 0
-      if not is_match { also.add(@year, at) }
-    } else {
-      also.days_in_streak = 0
-      if is_match { except.add(@year, at) }
-    }
+    lists.add_day(@year, at, is_running, is_listed: is_match != is_running)
 
     // "until June 30" is only said if the pattern has the train run on June 30, and it does.
     can_end = if has_heading { (is_running and is_match) or at == end - 1 } else { is_running }
     if not can_end { continue }
-    var size = fixed_size + except.size + also.size
+    var size = fixed_size + lists.size()
     if has_heading { size += closing_size(@year, first, at) }
     step = Step { start, pattern: candidate.pattern, span: Span { first, last: at } }
     @prefixes[@next_running[at + 1]].offer(size, step)
   }
+}
+
+// Returns the size of one clause of a pair, or none if it's over the limit.
+fn Search.measure_side(self, candidate: Candidate, limit: Int) -> Int? {
+  var lists = ListSizes(has_heading: true)
+  for at, is_running in @runs {
+    if candidate.name_size + lists.settled_size() > limit { return none }
+    is_listed = clause.is_corrected(candidate.pattern, :own_side, @year.days[at], is_running)
+    lists.add_day(@year, at, is_running, is_listed)
+  }
+
+  size = candidate.name_size + lists.size()
+  if size <= limit { size } else { none }
+}
+
+// Returns the best clause for this side of a pair, or none if they're all over the limit.
+fn Search.describe_side(self, side: Side, limit: Int) -> Text? {
+  var shortest = List<Pattern>(), shortest_size = limit
+  side_size = side.text(@year).size
+  for weekly in weekly_candidates(@year) {
+    candidate = weekly.on(side, side_size)
+    size = @measure_side(candidate, shortest_size) else continue
+    if size < shortest_size { shortest.clear() }
+    shortest_size = size
+    shortest.push(candidate.pattern)
+  }
+
+  shortest.map(chosen => clause.fit_side(@year, @runs, chosen).text(@year)).min()
+}
+
+fn Search.try_pair(edit self, season: Size) {
+  end = @runs.size
+  separators = 2 * clause.clause_separator.size
+  limit = @prefixes[end].size - separators
+  outside = @describe_side(Side { relation: :outside, season }, limit) else return
+  inside = @describe_side(Side { relation: :inside, season }, limit - outside.size) else return
+  @prefixes[end].shorten(outside.size + inside.size + separators)
+  @pairs.push("{outside}{clause.clause_separator}{inside}")
 }
 
 fn Search.measure_notes(edit self) {
@@ -157,6 +229,12 @@ fn Search.measure_notes(edit self) {
         @try_spans(start, start, candidate)
       }
     }
+
+    // The notes with one clause have now set a limit for the pairs, which may lower it for the
+    // rest.
+    if start == first_running {
+      for season in 0..@year.seasons.size { @try_pair(season) }
+    }
   }
 }
 
@@ -165,6 +243,8 @@ fn Search.measure_notes(edit self) {
 fn Search.write_note(self) -> Text {
   var endings =
     List.filled_by(@runs.size + 1, at => if at == @runs.size { some(Text()) } else { none })
+  shortest_size = @prefixes[@runs.size].size - clause.clause_separator.size
+  endings[@next_running[0]] = @pairs.filter(pair => pair.size == shortest_size).min()
   for at in reverse 0..endings.size {
     rest = copy endings[at] else continue
     for step in @prefixes[at].last_steps {

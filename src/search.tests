@@ -1,7 +1,7 @@
 import random
 import time { Date, DayNumber }
 import ./calendar { Season }
-import ./helpers { dates, day }
+import ./helpers { dates, day, marks, season }
 import ./model { ModelDay, bounded_model_note, model_note }
 import ./period { Period }
 
@@ -308,4 +308,20 @@ test "seasons never make a note longer, or change one that names none" (seed: u1
   note = describe(with_seasons(weeks, seasons), runs)
   expect note.size <= plain.size
   expect note == plain or note.contains(" in ") or note.contains(" outside ")
+}
+
+test "a tie between pairs, or with another note, goes by ASCII order" {
+  set_time_limit(120s)
+  weeks = Calendar(dates("2027-03-01", "2027-04-11"), Set())
+  every_other = season("b", "2027-03-01", "11111110000000".repeat(3))
+  seasons = [every_other, Season { ..every_other, name: "a" }]
+  var runs = marks("10101000101010".repeat(3))
+  expect describe(with_seasons(weeks, seasons), runs) == "Tue/Thu/Sat outside a; Mon/Wed/Fri in a"
+
+  // The pair is hardly shorter than other notes, so one day often tips the balance.
+  runs = marks("11111001111110".repeat(3))
+  changed = each(0..42)
+  runs[changed] = not runs[changed]
+  expect describe(with_seasons(weeks, seasons), runs)
+    == bounded_model_note(model_days(weeks, runs, seasons))
 }
