@@ -162,20 +162,24 @@ fn Search.try_spans(edit self, start: Size, first: Size, candidate: Candidate) {
     fixed_size += candidate.name_size + opening_size(@year, first)
   }
 
+  room = @prefixes[end].size - fixed_size
+  if room < 0 { return }
   var lists = ListSizes(has_heading)
   for at in first..end {
-    if fixed_size + lists.settled_size() > @prefixes[end].size { return }
     is_running = @runs[at]
     is_match = candidate.pattern.matches(@year.days[at])
     lists.add_day(@year, at, is_running, is_listed: is_match != is_running)
+    if is_match != is_running and lists.settled_size() > room { return }
 
     // "until June 30" is only said if the pattern has the train run on June 30, and it does.
     can_end = if has_heading { (is_running and is_match) or at == end - 1 } else { is_running }
     if not can_end { continue }
+    next = @next_running[at + 1]
     var size = fixed_size + lists.size()
+    if size > @prefixes[next].size { continue }  // Most are too long even without their closing.
     if has_heading { size += closing_size(@year, first, at) }
     step = Step { start, pattern: candidate.pattern, span: Span { first, last: at } }
-    @prefixes[@next_running[at + 1]].offer(size, step)
+    @prefixes[next].offer(size, step)
   }
 }
 
