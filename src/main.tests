@@ -714,3 +714,131 @@ test "a note may be a pair, whose clauses each correct their own side" with scen
     expect run_command("notes --seasons works", input: input) == CommandResult { stdout }
   })
 }
+
+type Stretch { first: Offset, more: Ends }
+type Stretches = List<Stretch> where it.size <= 4
+
+// Each season has these days too, so that notes usually name it.
+const drawn_seasons: [(Str, [Int; 4]); 2] = [
+  ("holidays off", [1, 4, 8, 12]),
+  ("a to b", [0, 3, 9, 11]),
+]
+
+fn season_offsets(number: Int, stretches: [Stretch]) -> List<Int> {
+  copy drawn_seasons[number].1[..]
+    + stretches.flat_map(stretch => List.filled_by(stretch.more + 1, at => stretch.first + at))
+}
+
+fn season_file(drawn: [Stretches; 2]) -> Text {
+  var file = ""
+  for number, stretches in drawn {
+    entries = drawn_seasons[number].1.map(offset => "{date_at(offset)}") + stretches.map(
+      stretch => "{date_at(stretch.first)} to {date_at(stretch.first + stretch.more)}"
+    )
+    file.add("{drawn_seasons[number].0}: {entries.join(", ")}\n")
+  }
+
+  file
+}
+
+// Adds trains that run in each season, outside it, and differently on its two sides.
+fn write_seasonal_timetable(drawn: [DrawnTrain], days_off: [Offset], seasons: [Stretches; 2]) {
+  write_timetable(drawn, days_off)
+  var input = ""
+  for number, stretches in seasons {
+    offsets = season_offsets(number, stretches)
+    for kind, (outside, inside) in [(0, 127), (127, 0), (31, 96)] {
+      input.add("T    1{number}{kind}      1 {date_at(0)} {date_at(15)} ")
+      for at in 0..=15 {
+        week = if offsets.has(at) { inside } else { outside }
+        input.add("{(week >> (at % 7)) % 2}")
+      }
+
+      input.add("\n")
+    }
+  }
+
+  write_file("seasonal", input)
+  write_file("seasons", season_file(seasons))
+}
+
+const seasonal_notes = "notes --holidays days_off --seasons seasons timetable seasonal"
+
+test "a list with seasons expands to its records' days, or is refused for having others" (
+  drawn: DrawnTrains,
+  days_off: Offsets,
+  seasons: [Stretches; 2],
+  others: [Stretches; 2],
+  other_days_off: Offsets,
+  seed: u16,
+) with scenarios {
+  with_tool(() => {
+    write_seasonal_timetable(drawn, days_off, seasons)
+    days = CommandResult { stdout: run_command("days timetable seasonal").stdout }
+    notes = run_command(seasonal_notes).stdout
+    expect days.stdout.lines().size == drawn.size + 8
+    for options in ["", "--seasons seasons", "--holidays days_off --seasons seasons"] {
+      expect run_command("expand {options}", input: notes) == days
+    }
+
+    write_file("others", season_file(others))
+    write_file("other_days_off", holiday_file(other_days_off))
+    for options in [
+      "--seasons others",
+      "--seasons seasons --seasons others",
+      "--holidays other_days_off",
+    ] {
+      outcome = run_command("expand {options}", input: notes)
+      expect outcome == days or (outcome.exit_code == 1 and outcome.stdout == "")
+    }
+
+    var lines = notes.lines().map(line => "{line}\n"), rng = random.new(seed)
+    rng.shuffle(edit lines)
+    expect run_command("expand", input: lines.join("")).stdout.lines().sorted()
+      == days.stdout.lines()
+  })
+}
+
+test "how a season's days are ordered, repeated or split never changes what's printed" (
+  drawn: DrawnTrains,
+  days_off: Offsets,
+  seasons: [Stretches; 2],
+  seed: u16,
+) with scenarios {
+  with_tool(() => {
+    write_seasonal_timetable(drawn, days_off, seasons)
+    var lines = List<Text>(), rng = random.new(seed)
+    for number, stretches in seasons {
+      for offset in season_offsets(number, stretches) {
+        for _ in 0..rng.between(1, 2) { lines.push("{drawn_seasons[number].0}: {date_at(offset)}") }
+      }
+    }
+
+    rng.shuffle(edit lines)
+    places = List.filled_by(lines.size, _ => FileNumber(rng.below(3)))
+    options = deal("split", lines, places).map(name => "--seasons {name}").join(" ")
+    notes = run_command(seasonal_notes)
+    expect notes.exit_code == 0
+    expect run_command(seasonal_notes.replace("--seasons seasons", options)) == notes
+
+    // Without their headers, the notes are read with the files.
+    bare = notes.stdout.lines().filter(line => not line.contains("=")).join("\n") + "\n"
+    expect run_command("expand --holidays days_off {options}", input: bare)
+      == run_command("days timetable seasonal")
+  })
+}
+
+test "a list with seasons that's cut off at any byte gives no train wrong days" with scenarios {
+  with_tool(() => {
+    write_seasonal_timetable([], [2], [[], [Stretch { first: 13, more: 2 }]])
+    days = run_command("days timetable seasonal").stdout
+    notes = run_command(seasonal_notes).stdout
+    expect notes.contains(" in holidays off\n") and notes.contains(" outside a to b\n")
+    for size in 0..=notes.size {
+      outcome = run_command("expand", input: notes[..size])
+      last_line = notes[..size].cut_last('\n').1 else notes[..size]
+      expect outcome.exit_code == if last_line.is_blank() { 0 } else { 1 }
+      expect days.starts_with(outcome.stdout)
+    }
+  })
+}

@@ -40,6 +40,14 @@ def read_list(text, dates):
     return listed
 
 
+def read_seasonal_pattern(text, dates, holidays, seasons):
+    name, word, season = re.fullmatch(r"(.+?)(?: (in|outside) ([a-z ]+))?", text).groups()
+    matched = read_pattern(name, dates, holidays)
+    if not word:
+        return matched
+    return matched & seasons[season] if word == "in" else matched - seasons[season]
+
+
 def read_pattern(text, dates, holidays):
     if text == "holidays":
         return holidays.intersection(dates)
@@ -59,7 +67,7 @@ def read_pattern(text, dates, holidays):
     return {date for date in dates if SHORT_WEEKDAYS[date.weekday()] in names}
 
 
-def read_clause(text, dates, holidays):
+def read_clause(text, dates, holidays, seasons):
     if text.split(" ")[0] in MONTHS:
         return read_list(text, dates)
     parts = CLAUSE.fullmatch(text)
@@ -70,13 +78,14 @@ def read_clause(text, dates, holidays):
         last = read_date(closing, dates, first) if closing else last
     if parts["end"]:
         last = read_date(parts["end"], dates)
-    regular = {date for date in read_pattern(parts["pattern"], dates, holidays) if first <= date <= last}
+    matched = read_seasonal_pattern(parts["pattern"], dates, holidays, seasons)
+    regular = {date for date in matched if first <= date <= last}
     return regular - read_list(parts["without"], dates) | read_list(parts["extra"], dates)
 
 
 # Returns the day string for `dates`, which are the days of the note's period in order.
-def read_note(note, dates, holidays):
+def read_note(note, dates, holidays, seasons=None):
     running = set()
     for text in note.split("; ") if note != "never" else []:
-        running |= read_clause(text, dates, holidays)
+        running |= read_clause(text, dates, holidays, seasons)
     return "".join("1" if date in running else "0" for date in dates)
