@@ -51,6 +51,21 @@ pub fn Calendar.new(dates: Period, holidays: Set<DayNumber>, seasons: [Season] =
     day.date.day_number() == dates.first + at and day.is_holiday == holidays.has(dates.first + at)
   }
 
+  // It has just the seasons that have a day in the period, each with its own days.
+  claim every season in seasons {
+    if any day in season.days { dates.has(day) } { result.seasons.has(season.name) }
+  }
+
+  claim every number, name in result.seasons {
+    any season in seasons {
+      season.name == name
+        and (any day in season.days { dates.has(day) })
+        and every at, day in result.days {
+          day.is_in_season.get(number) == season.days.has(dates.first + at)
+        }
+    }
+  }
+
   // Day 4 is January 5, 1970, which was a Monday.
   claim every at, day in result.days { day.weekday == (dates.first + at - 4).floor_mod(7) }
 

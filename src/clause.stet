@@ -1,6 +1,6 @@
 // A note is a list of clauses, and a train runs on each day that one of them covers.
 import ./calendar { Calendar, Day }
-import ./pattern { Pattern, no_days }
+import ./pattern { Pattern, Side, no_days }
 
 // Days in a row, as positions in the period. Both ends are included.
 pub data Span { first: Size, last: Size } where first <= last
@@ -119,6 +119,10 @@ pub fn fit(
 
   var except = List<Span>(), also = List<Span>(), next = span.first
   while next <= span.last {
+    invariant every entry in also {
+      entry.last < runs.size and every at in entry.first..entry.last + 1 { runs[at] }
+    }
+
     streak = first_streak(runs, Span { first: next, last: span.last })
     entries = corrections(year, pattern, reach, streak, runs[next])
     if runs[next] { also.append(entries) } else { except.append(entries) }
@@ -133,6 +137,24 @@ pub fn fit_side(year: Calendar, runs: [Bool], pattern: Pattern) -> Clause {
   require runs.size == year.size()
 
   fit(year, runs, pattern, Span { first: 0, last: runs.size - 1 }, :own_side)
+}
+
+// Between them, a pair's clauses cover exactly the running days, and neither excepts one.
+pub proof fn pair_is_exact(
+  year: Calendar,
+  runs: [Bool],
+  outside: Pattern,
+  inside: Pattern,
+  season: Size,
+  at: Size,
+) {
+  require runs.size == year.size(), at < runs.size, season < year.days[at].is_in_season.size
+  require outside.side == Side { relation: :outside, season }
+  require inside.side == Side { relation: :inside, season }
+  claim if fit_side(year, runs, outside) returns a and fit_side(year, runs, inside) returns b {
+    (a.runs_on(year, at) or b.runs_on(year, at)) == runs[at]
+      and not (runs[at] and (lists(a.except, at) or lists(b.except, at)))
+  }
 }
 
 fn list_text(spans: [Span], year: Calendar) -> Text {

@@ -25,6 +25,11 @@ spec fn Supplied.has(self, topic: Topic, day: DayNumber) -> Bool {
 
 // Returns the topic's days within the period, or none if the command line says nothing of it.
 pub fn Supplied.days(self, dates: Period, topic: Topic) -> Set<DayNumber>? {
+  claim (result is not none) == @speaks_of(topic)
+  claim if result is some(days) {
+    every day: DayNumber { days.has(day) == (dates.has(day) and @has(topic, day)) }
+  }
+
   match topic {
     :holidays => days_among(try @holidays, dates)
     :season(name) => @seasons.days(name, dates)
@@ -33,10 +38,20 @@ pub fn Supplied.days(self, dates: Period, topic: Topic) -> Set<DayNumber>? {
 
 // The calendar that notes are written with.
 pub fn Supplied.calendar(self, dates: Period) -> Calendar {
+  claim result.period == dates
+  claim every at, day in result.days { day.is_holiday == @has(:holidays, dates.first + at) }
+  claim every number, name in result.seasons {
+    every at, day in result.days {
+      day.is_in_season.get(number) == @has(:season(name), dates.first + at)
+    }
+  }
+
   Calendar(dates, @days(dates, :holidays) else Set(), @seasons.all(dates))
 }
 
 fn days_among(holidays: Set<DayNumber>, dates: Period) -> Set<DayNumber> {
+  claim every day: DayNumber { result.has(day) == (dates.has(day) and holidays.has(day)) }
+
   var days = Set<DayNumber>()
   for day in dates.first..dates.last + 1 {
     if holidays.has(day) { days.add(day) }
@@ -56,6 +71,10 @@ spec fn Settled.has(self, dates: Period, topic: Topic, day: DayNumber) -> Bool {
 }
 
 fn Settled.days(self, dates: Period, topic: Topic) -> Set<DayNumber> {
+  claim every day: DayNumber {
+    if dates.has(day) { result.has(day) == @has(dates, topic, day) }
+  }
+
   if @listed.get((dates, topic)) is some(days) { return days }
   @supplied.days(dates, topic) else Set()
 }
@@ -65,9 +84,22 @@ fn Settled.days(self, dates: Period, topic: Topic) -> Set<DayNumber> {
 pub fn Settled.calendar(self, dates: Period, topics: [Topic]) -> Calendar {
   claim result.period == dates
   claim every at, day in result.days { day.is_holiday == @has(dates, :holidays, dates.first + at) }
+  claim every number, name in result.seasons {
+    every at, day in result.days {
+      day.is_in_season.get(number) == @has(dates, :season(name), dates.first + at)
+    }
+  }
 
   var named = List<Season>()
   for topic in topics {
+    invariant every season in named {
+      every day: DayNumber {
+        if dates.has(day) {
+          season.days.has(day) == @has(dates, :season(season.name), day)
+        }
+      }
+    }
+
     if topic is :season(name) { named.push(Season { name, days: @days(dates, topic) }) }
   }
 
