@@ -16,9 +16,9 @@ train runs in a short note. It also reads such notes back into day strings.
 
 | Command | Reads | Prints for each train |
 |-|-|-|
-| `notes [--holidays FILE]... [FILE...]` | records | its note, after the list's headers |
+| `notes [--holidays FILE]... [--seasons FILE]... [FILE...]` | records | its note, after the list's headers |
 | `days [FILE...]` | records | its day string |
-| `expand [--holidays FILE]... [FILE...]` | lines as `notes` prints them | its day string |
+| `expand [--holidays FILE]... [--seasons FILE]... [FILE...]` | lines as `notes` prints them | its day string |
 
 With no file, or for `-`, it reads standard input. It exits with 1 if the input is refused, 2 for a
 wrong command line or a file that can't be read, and 3 if the output couldn't be written. A closed
@@ -41,31 +41,60 @@ On each day, the highest issue that mentions the day decides. A holiday file has
 each line, which a name may follow. Repeat `--holidays` to use several files, such as one for each
 calendar year. Blank lines and lines that begin with `#` are skipped in every file.
 
+## Seasons
+
+A season is a named set of days, which a note names if that makes it shorter.
+
+    $ cat seasons.txt
+    # The 2025 timetable
+    school breaks: 2024-12-23 to 2025-01-03, 2025-01-31, 2025-02-17 to 2025-02-23
+    school breaks: 2025-04-17, 2025-06-28 to 2025-08-31, 2025-10-27 to 2025-10-29
+    $ daynotes notes --holidays holidays.txt --seasons seasons.txt school_trains.txt
+         = 2024-12-15 2025-12-13 holidays: 2024-12-24, 2024-12-25, 2024-12-26, 2025-01-01, …
+         = 2024-12-15 2025-12-13 school breaks: 2024-12-23 to 2025-01-03, 2025-01-31, …
+      9530 2024-12-15 2025-12-13 workdays outside school breaks
+      9532 2024-12-15 2025-12-13 workdays outside school breaks until May 30, except May 7
+      9534 2024-12-15 2025-12-13 weekends outside school breaks; daily in school breaks
+
+Ranges include both ends. Lines with one name add up, across any number of `--seasons` files, and
+their dates may overlap or be in any order. A name has up to 30 characters: words of a to z, separated
+by single spaces. It can't be just `holidays`, or have the word `in`, `outside`, `from` or `until`. A
+line with a bad name, no date, a damaged date or a backward range is refused.
+
 ## Lists of notes
 
          = 2026-12-21 2027-01-03 holidays: 2026-12-24, 2026-12-25, 2026-12-26, 2027-01-01
       9520 2026-12-21 2027-01-03 workdays
 
-A list carries its holidays in headers, which have `=` in column 6.
+A list carries its holidays and seasons in headers, which have `=` in column 6.
 
 - `notes` prints a header for each period in which a note mentions holidays, as `workdays` does too.
   It has every supplied holiday in that period, once and in order. The headers come before all trains,
   by first day and then by last day.
+- It also prints one for each season that a note of the period names, after the holidays and in ASCII
+  order. That has the season's days within the period, in order, and two or more in a row make a
+  range. A name such as `school holidays` doesn't call for the holidays' header.
 - `expand` uses a header for every note with exactly its period, wherever it stands in any of the
-  input, and then needs no `--holidays`. It prints nothing for the header.
+  input, and then needs no `--holidays` or `--seasons`. It prints nothing for the header.
 - If `--holidays` is given too, its dates in a header's period have to be the header's. Two headers
   for one period have to have the same dates. Otherwise the input is refused, even if no note needs
   the header, and the message names the earliest date on which the two differ.
-- A header with no date, a damaged date or a date outside its period is refused.
+- The same goes for two headers with one period and name, and for `--seasons` if it has that name.
+- A header with no date, a damaged date or a date outside its period is refused. A season's header is
+  read as a line of a season file is.
 
 **A note whose period has no header is read with `--holidays`, which nothing checks.** So for an old
 or hand-written list, or a note that's copied without its header, give `expand` the holidays that the
 notes were made with. Other holidays give other days, with no warning.
 
+**A season that has no header for the note's period is read from `--seasons`, which nothing checks
+either.** The note is refused if that gives the season no day in its period, but any other days are
+taken as they are.
+
 `expand` refuses a file, or standard input, whose last line has no line ending, unless that line is
-blank or a comment. Files of records and of holidays may end without one. **A list that's cut between
-two lines can't be noticed,** nor can one that's cut in the spaces that begin a line. The trains after
-the cut are then missing, but those before it have the right days.
+blank or a comment. Files of records, holidays and seasons may end without one. **A list that's cut
+between two lines can't be noticed,** nor can one that's cut in the spaces that begin a line. The
+trains after the cut are then missing, but those before it have the right days.
 
 ## Notes
 
@@ -75,6 +104,7 @@ clause is either a list of dates, or these parts, of which only the first is req
 | Part | Examples |
 |-|-|
 | a pattern | `daily`, `weekdays`, `weekends`, `workdays` (weekdays but not holidays), `holidays`, `Fridays`, `Mon-Wed/Fri`, `Sundays and holidays`, `Mon-Sat but not holidays` |
+| a season, which the pattern then matches only in, or only outside | `in summer`, `outside school breaks` |
 | its span | `until June 30`, `from May 3`, `from May 3 to 28` |
 | days without the train | `, except December 24, 31, July 1 to August 29` |
 | extra days | `, also May 10` |
@@ -93,6 +123,10 @@ considered are all those in which:
 - A span begins and ends with the period, or on a running day that its pattern matches.
 - A list has just the days of its span that the pattern gets wrong. Three or more of them are written
   as one range if the train runs on every day from the first to the last, or on none.
+- Each pattern may name one season that has a day in the period.
+
+So are the pairs `P outside NAME; Q in NAME`, with one season and no spans. In a pair, each clause's
+lists have just the days on its own side that its pattern gets wrong, and form ranges in the same way.
 
 ## What's proved, and what isn't
 
@@ -105,8 +139,8 @@ considered are all those in which:
   period, and no other is. Every day that a record mentions is in one of its train's periods.
 - Each day of each train follows the highest issue that mentions it, among that train's records.
 - Records give the same list of trains, or the same error, in any order and however often each arrives.
-- If a record, a holiday, a note, a header or a set of amendments or headers is refused, or opening or
-  reading a file fails, no train is printed and the exit code isn't 0.
+- If a record, a holiday, a season, a note, a header or a set of amendments or headers is refused, or
+  opening or reading a file fails, no train is printed and the exit code isn't 0.
 
 These start from a line and end at the list of trains. That every named file is read is only tested,
 and so are splitting it into lines, skipping comments, collecting the records and printing the list.
@@ -115,34 +149,43 @@ one that's named does depend on their order.
 
 **Proved,** about notes before they're put into words, and after they've been read:
 - Each day of a period has the right date and weekday, and is a holiday just if it's among those read.
+- Once a season's line is read, its days are added to that name, and nothing else changes. Each season
+  that the search is given has just the days of its name, within the period.
 - A clause that's fitted to a span covers exactly the running days in it, and excepts no running day.
+  The two clauses of a pair do so between them, for the whole period.
 - `expand` has a train run on just the days that a clause covers. It refuses clauses that it has
   read just when one excepts a day, without adding it back, that another covers.
 - Trains that share a search each get the note that a search of their own would find.
 
 **Proved,** about headers after they've been read:
-- They're refused just when one differs from `--holidays` in its period, or from another for the same
-  period. The error has two that differ, and the earliest date on which they do.
+- They're refused just when one differs, in its period, from `--holidays` or from its season in
+  `--seasons`, or from another with the same period and name. The error has two that differ, and the
+  earliest date on which they do.
 - Otherwise, a period's calendar has just its header's holidays, or just the supplied ones if it has no
-  header. The headers' order changes neither that nor whether they're refused.
+  header, and the same goes for each season that it has. The headers' order changes neither that nor
+  whether they're refused. That a calendar has every season that it should is only tested.
 
 **Checked on every call:** each finished note is read back by the code that `expand` uses, and the
 program stops without printing if its days differ. That this never happens is only tested.
 
 **Only tested:**
 - That a note's words mean its days. The check above shares its names for days and patterns with the
-  writer, so test/plain_reader.py reads notes by other means: those of 20,000 trains, and of every
-  pattern and 150 mixed trains in each of ten whole years.
+  writer, so test/plain_reader.py reads notes by other means: those of 20,000 trains, of 20,000 more
+  with four seasons, and of every pattern and 150 mixed trains in each of ten whole years.
 - That the note is the shortest, and how ties go. A model that writes out every clause checks short or
   sparse day strings. One that skips clauses that are sure to be too long checks 85 whole years, with
-  holidays, seasons and exceptions.
-- That `expand` alone turns the output of `notes` into that of `days`, and with any `--holidays` does
-  the same or refuses. That includes which headers are printed, and what they list.
+  holidays, spans and exceptions. Both know seasons and pairs, and the second checks 16 years with them.
+- That seasons never make a note longer, or change one that names none.
+- That the order, repeats and splitting of a season's days never change what's printed.
+- That `expand` alone turns the output of `notes` into that of `days`, and with any `--holidays` or
+  `--seasons` does the same or refuses. That includes which headers are printed, and what they list.
 - That a list that's cut off at any byte gives no train wrong days.
-- That the commands pass on the holidays that were supplied and every header, in any order of files and
-  lines, read each note with its own period's calendar, and print it beside its own train.
-- Reading holiday files, headers and the words of a note, the text of messages, and which exit code is
-  given.
+- That the commands pass on the holidays and seasons that were supplied and every header, in any order
+  of files and lines, read each note with its own period's calendar, and print it beside its own train.
+- Reading holiday files, season files, headers and the words of a note, the text of messages, and which
+  exit code is given.
 
 On four cores, 20,000 trains took from 2 seconds, when most shared their days with others, to about
-25 seconds, when most had seasons or exceptions of their own.
+25 seconds, when most had spans or exceptions of their own. **With four seasons,** 20,000 trains took
+5 seconds when most shared their days (4 without), and 52 when each had exceptions of its own (25
+without). Every further season in the period adds to that.

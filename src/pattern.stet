@@ -135,9 +135,10 @@ pub fn cut_season(text: Str) -> (Str, (Relation, Str)?) {
   (text, none)
 }
 
-// Whether a note names a pattern that depends on the holidays. Both suffixes have such a word too.
-pub fn mentions_holidays(note: Str) -> Bool {
-  Word.all.any(word => word.pattern.holidays != :ignored and note.contains(word.name))
+// Whether the text names a pattern that depends on the holidays. Both suffixes have such a word
+// too. So may a season's name, which has to be cut off first.
+pub fn mentions_holidays(text: Str) -> Bool {
+  Word.all.any(word => word.pattern.holidays != :ignored and text.contains(word.name))
 }
 
 fn parse_weekday_list(text: Str) -> WeekdaySet? {

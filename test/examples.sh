@@ -22,6 +22,18 @@ diff days expanded
 days=$(echo '  9512 2025-05-05 2025-05-18 weekdays, except May 9' | "$PROGRAM" expand)
 test "$days" = '  9512 2025-05-05 2025-05-18 11110001111100'
 
+{
+  head -n 1 expected
+  cat <<'END'
+     = 2024-12-15 2025-12-13 school breaks: 2024-12-23 to 2025-01-03, 2025-01-31, 2025-02-17 to 2025-02-23, 2025-04-17, 2025-06-28 to 2025-08-31, 2025-10-27 to 2025-10-29
+  9530 2024-12-15 2025-12-13 workdays outside school breaks
+  9532 2024-12-15 2025-12-13 workdays outside school breaks until May 30, except May 7
+  9534 2024-12-15 2025-12-13 weekends outside school breaks; daily in school breaks
+END
+} > expected_school
+"$PROGRAM" notes --holidays "$examples/holidays.txt" --seasons "$examples/seasons.txt" "$examples/school_trains.txt" > school
+diff expected_school school
+
 # A list that's cut off is noticed in a real pipe too.
 status=0
 printf '%s' "$(cat notes)" | "$PROGRAM" expand > expanded 2> message || status=$?
