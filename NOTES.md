@@ -18,7 +18,10 @@ None.
 8. Seasons never make a note longer, and a note that names none is the one that's printed without
    `--seasons`.
 9. How a season's days are ordered, repeated or split among lines and files never changes what's
-   printed.
+   printed. That goes for `except` lines too, so a day that's taken out stays out, whichever line
+   comes last.
+10. A season with days taken out gives the same notes, headers and day strings as one that's written
+    with just the days that are left.
 
 ## Other rules
 - `notes` and `days` list trains by number, and then by period. `expand` keeps its input's order.
@@ -47,11 +50,13 @@ None.
   one clause, "also" overrides "except". A day that one clause excepts and another covers is refused.
 - A season's line may have spaces at its ends and after its colon, but not before the colon. Its dates
   are separated by exactly `, ` or ` to `. A range may have one day, or any number of years.
+- An `except` line's season may be given its days in any `--seasons` file, so its name is checked once
+  they've all been read, even if no note needs it. Of several such mistakes, the first is named.
 - A season's name runs to the clause's span, its first list or its end. So `Sundays in summer and
   holidays` names the season `summer and holidays`, and `daily in holidays` is refused.
 - The clauses of one note may name different seasons.
 - In a pair, a range may pass over days of the other side, if the train runs on all of it or on none.
 - Headers for one period and name don't add up, as the lines of a season file do.
-- A season that's in `--seasons`, but has no day in a header's period, differs from that header. One
-  that isn't in `--seasons` at all is compared with nothing.
+- A season that's in `--seasons`, but has no day in a header's period, differs from that header, even
+  if all its days were taken out. One that isn't in `--seasons` at all is compared with nothing.
 - Headers are ordered by their seasons' names, so `school` comes before `school breaks`.
