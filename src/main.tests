@@ -842,3 +842,134 @@ test "a list with seasons that's cut off at any byte gives no train wrong days" 
     }
   })
 }
+
+test "notes uses the days that are left in a season, and its header lists just those"
+    with scenarios {
+  with_tool(() => {
+    write_file(
+      "works.txt",
+      "works: 2027-03-08 to 2027-03-31\nworks: except 2027-03-26 to 2027-03-29, 2027-03-17\n",
+    )
+    input = """
+      T   9520      1 2027-03-01 2027-04-04 11111000000000001000000001001001100
+      T   9522      1 2027-03-01 2027-04-04 00000001111111110111111110000110000
+      """
+    stdout = """
+           = 2027-03-01 2027-04-04 works: 2027-03-08 to 2027-03-16, 2027-03-18 to 2027-03-25, 2027-03-30 to 2027-03-31
+        9520 2027-03-01 2027-04-04 weekdays outside works
+        9522 2027-03-01 2027-04-04 daily in works
+
+      """
+    expect run_command("notes --seasons works.txt", input: input) == CommandResult { stdout }
+  })
+}
+
+test "a file takes days out of just one of another's seasons, whichever comes first"
+    with scenarios {
+  with_tool(() => {
+    write_file(
+      "planned.txt",
+      "works: 2027-03-08 to 2027-03-21\nfair: 2027-03-10 to 2027-03-12, 2027-03-20\n",
+    )
+    write_file(
+      "mine.txt",
+      """
+        # Called off
+        works: except 2027-03-19 to 2027-03-25, 2027-03-11
+        works: except 2027-03-11 to 2027-03-12, 2028-01-01
+
+        """,
+    )
+    input = """
+      T   9520      1 2027-03-01 2027-04-04 00000001110011111100000000000000000
+      T   9522      1 2027-03-01 2027-04-04 00000000011100000001000000000000000
+      """
+    stdout = """
+           = 2027-03-01 2027-04-04 fair: 2027-03-10 to 2027-03-12, 2027-03-20
+           = 2027-03-01 2027-04-04 works: 2027-03-08 to 2027-03-10, 2027-03-13 to 2027-03-18
+        9520 2027-03-01 2027-04-04 daily in works
+        9522 2027-03-01 2027-04-04 daily in fair
+
+      """
+    for files in ["planned.txt --seasons mine.txt", "mine.txt --seasons planned.txt"] {
+      expect run_command("notes --seasons {files}", input: input) == CommandResult { stdout }
+    }
+  })
+}
+
+test "a note doesn't name a season that has no day left in its period" with scenarios {
+  with_tool(() => {
+    write_file(
+      "works.txt",
+      """
+        works: 2027-03-03, 2027-03-09, 2027-03-18, 2027-03-24, 2027-06-01
+        works: except 2027-03-01 to 2027-03-31
+        """,
+    )
+    input = "T   9520      1 2027-03-01 2027-04-04 00100000100000000100000100000000000\n"
+    expect run_command("notes --seasons works.txt", input: input)
+      == CommandResult { stdout: "  9520 2027-03-01 2027-04-04 March 3, 9, 18, 24\n" }
+  })
+}
+
+const march_works = "works: 2027-03-03 to 2027-03-19\n"
+const called_off = "works: except 2027-03-05 to 2027-03-08, 2027-03-17\n"
+const outside_works = "  9520 2027-03-01 2027-03-14 daily outside works\n"
+
+test "expand uses the days that are left, for a note with a header or without" with scenarios {
+  with_tool(() => {
+    write_file("works.txt", march_works + called_off)
+    input = """
+           = 2027-03-01 2027-03-14 works: 2027-03-03 to 2027-03-04, 2027-03-09 to 2027-03-14
+        9520 2027-03-01 2027-03-14 daily outside works
+        9520 2027-03-15 2027-03-21 weekdays in works
+
+      """
+    stdout = """
+        9520 2027-03-01 2027-03-14 11001111000000
+        9520 2027-03-15 2027-03-21 1101100
+
+      """
+    expect run_command("expand --seasons works.txt", input: input) == CommandResult { stdout }
+  })
+}
+
+test "expand refuses a header that has a day which was taken out" with scenarios {
+  with_tool(() => {
+    input = "     = 2027-03-01 2027-03-14 works: 2027-03-03 to 2027-03-14\n" + outside_works
+    complaint = `is a day of "works" on this line, but not in --seasons`
+    write_file("works.txt", march_works + called_off)
+    expect run_command("expand --seasons works.txt", input: input)
+      == refusal(1, "standard input:1: 2027-03-05 {complaint}")
+
+    // A season that has lost all its days is still compared.
+    write_file("works.txt", march_works + "works: except 2027-01-01 to 2027-12-31\n")
+    expect run_command("expand --seasons works.txt", input: input)
+      == refusal(1, "standard input:1: 2027-03-03 {complaint}")
+    expect run_command("expand --seasons works.txt", input: outside_works) == refusal(
+      1,
+      `standard input:1: "works" needs --seasons, with its days from 2027-03-01 to 2027-03-14`,
+    )
+  })
+}
+
+const march_train = "T   9520      1 2027-03-01 2027-03-14 11111001111100\n"
+
+test "a damaged except line is refused, and so is a header with except" with scenarios {
+  with_tool(() => {
+    write_file(
+      "works.txt",
+      march_works + "works: except 2027-03-05\nworks: except 2027-03-10 to 2027-03-09\n",
+    )
+    expect run_command("notes --seasons works.txt", input: march_train)
+      == refusal(1, `works.txt:3: "2027-03-10 to 2027-03-09" ends before it starts`)
+
+    input = """
+           = 2027-03-01 2027-03-14 works: except 2027-03-05
+        9520 2027-03-01 2027-03-14 weekdays
+
+      """
+    expect run_command("expand", input: input)
+      == refusal(1, `standard input:1: a header lists a season's days, and can't have "except"`)
+  })
+}

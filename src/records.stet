@@ -66,6 +66,7 @@ const header_mark = "     ="
 const holidays_label = "holidays:"
 const date_separator = ", "
 const range_separator = " to "
+const except_label = "except "
 
 const max_name_size = 30
 
@@ -188,7 +189,7 @@ fn problem_with_name(name: Str) -> Text? {
   "can't have the word \"{try words.first_where(word => reserved_words.has(word))}\""
 }
 
-// Reads "school breaks: 2027-01-29, 2027-02-15 to 2027-02-21".
+// Reads "school breaks: 2027-01-29, 2027-02-15 to 2027-02-21", or "works: except 2027-05-01".
 pub fn parse_season(line: [u8]) -> SeasonLine {
   text = line.trim().utf8_lossy()
   (name, some(list)) = text.cut(':')
@@ -201,9 +202,11 @@ pub fn parse_season(line: [u8]) -> SeasonLine {
     fail BadLine { message: "the line lists no days for \"{name}\"" }
   }
 
+  excepted = list.trim().strip_prefix(except_label)
   SeasonLine {
     name,
-    ranges: list.trim().split_text(date_separator).map(entry => parse_range(entry)),
+    is_except: excepted is not none,
+    ranges: (excepted else list.trim()).split_text(date_separator).map(entry => parse_range(entry)),
   }
 }
 
@@ -238,6 +241,10 @@ pub fn parse_header(line: [u8]) -> Header {
   }
 
   season = parse_season(rest)
+  if season.is_except {
+    fail BadLine { message: "a header lists a season's days, and can't have \"except\"" }
+  }
+
   for range in season.ranges {
     check_within(dates, range.first)
     check_within(dates, range.last)

@@ -137,6 +137,8 @@ test problem_in_header {
   "holidays: 2025-05-01 2025-05-08"                => `"2025-05-01 2025-05-08" has to be a date, as YYYY-MM-DD`
   "holidays: 2025-05-01 to 2025-05-02"             => `"2025-05-01 to 2025-05-02" has to be a date, as YYYY-MM-DD`
   "works: 2025-05-08, 2025-05-01 to 2025-05-08"    => "none"
+  "works: except 2025-05-02"                       => `a header lists a season's days, and can't have "except"`
+  "holidays: except 2025-05-02"                    => `"except 2025-05-02" has to be a date, as YYYY-MM-DD`
   "works:"                                         => `the line lists no days for "works"`
   "in works: 2025-05-01"                           => `the name "in works" can't have the word "in"`
   "works: 2025-04-30 to 2025-05-02"                => "2025-04-30 isn't a day from 2025-05-01 to 2025-05-08"
@@ -172,6 +174,47 @@ test problem_in_season {
   "a: 2027-05-01 to 03"                       => `"03" has to be a date, as YYYY-MM-DD`
   "a: 2027-05-01 to 2027-05-02 to 2027-05-03" => `"2027-05-02 to 2027-05-03" has to be a date, as YYYY-MM-DD`
   "a: 2027-05-02 to 2027-05-01"               => `"2027-05-02 to 2027-05-01" ends before it starts`
+}
+
+test "a line with except has the name and dates that it would have without" {
+  name = each("works", "except", "except for")
+  list = each("2027-05-01", "2027-03-26 to 2027-03-29, 2027-05-01")
+  plain = parse_season("{name}: {list}")
+  expect not plain.is_except
+  expect parse_season("{name}:{each("", " ", "  ")}except {list} ")
+    == SeasonLine { ..plain, is_except: true }
+}
+
+test "a line with except is refused for the same faults as any other" {
+  line = each(
+    "A: 2027-05-01",
+    "holidays: 2027-05-01",
+    "a in b: 2027-05-01",
+    "a: 2027-02-29",
+    "a: 2027-05-01,",
+    "a: 2027-05-02 to 2027-05-01",
+  )
+  expect problem_in_season(line) != "none"
+  expect problem_in_season(line.replace(": ", ": except ")) == problem_in_season(line)
+}
+
+test "except has to come first, with one space and then a date" {
+  for (list, entry) in [
+    ("except", "except"),
+    ("except ", "except"),
+    ("except2027-05-01", "except2027-05-01"),
+    ("except  2027-05-01", " 2027-05-01"),
+    ("except\t2027-05-01", "except\t2027-05-01"),
+    ("Except 2027-05-01", "Except 2027-05-01"),
+    ("except except 2027-05-01", "except 2027-05-01"),
+    ("2027-05-01, except 2027-05-02", "except 2027-05-02"),
+    ("except 2027-05-01, except 2027-05-02", "except 2027-05-02"),
+    ("2027-05-01 to except 2027-05-02", "except 2027-05-02"),
+    ("2027-05-01 except 2027-05-02", "2027-05-01 except 2027-05-02"),
+    ("2027-05-01 except", "2027-05-01 except"),
+  ] {
+    expect problem_in_season("a: {list}") == "\"{entry}\" has to be a date, as YYYY-MM-DD"
+  }
 }
 
 test "a season's name may be like a note's other words" {

@@ -6,20 +6,39 @@ import ./period { Period }
 // Both ends are included. Unlike a Period, it may be centuries long.
 pub data DateRange { first: DayNumber, last: DayNumber } where first <= last
 
-// A line of a season file.
-pub data SeasonLine { name: Text, ranges: List<DateRange> }
+// A line of a season file. One with "except" takes its days out of the season.
+pub data SeasonLine { name: Text, is_except: Bool = false, ranges: List<DateRange> }
 
 // The ranges are kept as they were written, and only those of one period are turned into days.
-pub type Seasons { by_name: Map<Text, List<DateRange>> = Map() }
+pub type Seasons {
+  given: Map<Text, List<DateRange>> = Map(),
+  taken_out: Map<Text, List<DateRange>> = Map(),
+}
 
-pub spec fn Seasons.has_name(self, name: Str) -> Bool { @by_name.has(name) }
+pub spec fn Seasons.has_name(self, name: Str) -> Bool { @given.has(name) }
 
 pub spec fn includes(ranges: [DateRange], day: Int) -> Bool {
   any range in ranges { range.first <= day <= range.last }
 }
 
+spec fn Seasons.was_given(self, name: Str, day: Int) -> Bool {
+  @given.get(name) is some(ranges) and includes(ranges, day)
+}
+
+spec fn Seasons.was_taken_out(self, name: Str, day: Int) -> Bool {
+  @taken_out.get(name) is some(ranges) and includes(ranges, day)
+}
+
 pub spec fn Seasons.has(self, name: Str, day: Int) -> Bool {
-  @by_name.get(name) is some(ranges) and includes(ranges, day)
+  @was_given(name, day) and not @was_taken_out(name, day)
+}
+
+spec fn SeasonLine.gives(self, name: Str, day: Int) -> Bool {
+  not @is_except and @name == name and includes(@ranges, day)
+}
+
+spec fn SeasonLine.takes_out(self, name: Str, day: Int) -> Bool {
+  @is_except and @name == name and includes(@ranges, day)
 }
 
 pub fn Seasons.new() -> Seasons {
@@ -29,17 +48,21 @@ pub fn Seasons.new() -> Seasons {
 }
 
 pub fn Seasons.add(edit self, line: SeasonLine) {
-  // Lines add up, so neither their order nor a repeat matters.
+  // Lines of each kind add up, so neither their order nor a repeat matters.
   claim every name: Text {
-    @has_name(name) == ((old self).has_name(name) or name == line.name)
+    @has_name(name) == ((old self).has_name(name) or (name == line.name and not line.is_except))
   }
 
   claim every name: Text, day: DayNumber {
-    @has(name, day)
-      == ((old self).has(name, day) or (name == line.name and includes(line.ranges, day)))
+    @was_given(name, day) == ((old self).was_given(name, day) or line.gives(name, day))
   }
 
-  @by_name.get_or_insert(line.name, []).extend(line.ranges)
+  claim every name: Text, day: DayNumber {
+    @was_taken_out(name, day) == ((old self).was_taken_out(name, day) or line.takes_out(name, day))
+  }
+
+  edit by_name = if line.is_except { @taken_out } else { @given }
+  by_name.get_or_insert(line.name, []).extend(line.ranges)
 }
 
 pub fn days_within(ranges: [DateRange], dates: Period) -> Set<DayNumber> {
@@ -55,14 +78,24 @@ pub fn days_within(ranges: [DateRange], dates: Period) -> Set<DayNumber> {
   days
 }
 
-// Returns the season's days within the period, or none if no line has that name.
+fn Seasons.days_left(self, name: Str, given: [DateRange], dates: Period) -> Set<DayNumber> {
+  claim every day: DayNumber {
+    result.has(day) == (dates.has(day) and includes(given, day) and not @was_taken_out(name, day))
+  }
+
+  days = days_within(given, dates)
+  taken_out = @taken_out.get(name) else return days
+  days.difference(days_within(taken_out, dates))
+}
+
+// Returns the season's days within the period, or none if no line gives days to that name.
 pub fn Seasons.days(self, name: Str, dates: Period) -> Set<DayNumber>? {
   claim (result is not none) == @has_name(name)
   claim if result is some(days) {
     every day: DayNumber { days.has(day) == (dates.has(day) and @has(name, day)) }
   }
 
-  days_within(try @by_name.get(name), dates)
+  @days_left(name, try @given.get(name), dates)
 }
 
 pub fn Seasons.all(self, dates: Period) -> List<Season> {
@@ -72,5 +105,5 @@ pub fn Seasons.all(self, dates: Period) -> List<Season> {
     }
   }
 
-  @by_name.map((name, ranges) => Season { name, days: days_within(ranges, dates) })
+  @given.map((name, ranges) => Season { name, days: @days_left(name, ranges, dates) })
 }

@@ -20,3 +20,21 @@ test works_in_may {
   "works: 2027-04-30, 2027-05-11"                             => "0000000000"
   "road works: 2027-05-02"                                    => "unknown"
 }
+
+test "a day that's taken out stays out, wherever its line stands" {
+  given = "works: 2027-05-02 to 2027-05-09\n"
+  except = "works: except 2027-05-04 to 2027-05-05, 2027-05-09\n"
+  for file in [given + except, except + given, given + except + given, except + given + except] {
+    expect works_in_may(file) == "0110011100"
+  }
+}
+
+fn left_of_works(lines: Str) -> Text { works_in_may("works: 2027-05-02 to 2027-05-09\n{lines}") }
+
+test left_of_works {
+  "works: except 2027-05-02\nworks: except 2027-05-06" => "0011101110"
+  "works: except 2027-05-01, 2027-05-10, 2028-05-05"   => "0111111110"
+  "works: except 2027-04-01 to 2027-05-03"             => "0001111110"
+  "works: except 0000-01-01 to 9999-12-31"             => "0000000000"
+  "fair: 2027-05-03\nfair: except 2027-05-03"          => "0111111110"
+}
