@@ -10,7 +10,7 @@ import ./period { Period }
 import ./reader
 import ./records { BadLine, Header, Record, Topic }
 import ./search
-import ./seasons { Seasons }
+import ./seasons { SeasonLine, Seasons }
 
 // Applies amendments to train records, and describes each train's running days in a short note.
 type Command =
@@ -104,12 +104,19 @@ fn read_holidays(files: [cli.File]) -> Set<DayNumber> {
 }
 
 fn read_seasons(files: [cli.File]) -> Seasons {
-  var seasons = Seasons()
+  var lines = List<SeasonLine>(), places = List<Place>()
   for file in files {
-    read_file(file.path(), line => seasons.add(records.parse_season(line.bytes)))
+    read_file(file.path(), line => {
+      lines.push(records.parse_season(line.bytes))
+      places.push(line.place)
+    })
   }
 
-  seasons
+  seasons.combine(lines) catch unknown {
+    name = lines[unknown.at].name
+    message = "no line gives \"{name}\" any days, so none can be taken out"
+    fail InputError { place: places[unknown.at], message }
+  }
 }
 
 fn read_supplied(holidays: [cli.File], seasons: [cli.File]) -> Supplied {
@@ -229,6 +236,7 @@ fn run(command: Command) -> Text {
       and records.parse_record never failed
       and records.parse_holiday never failed
       and records.parse_season never failed
+      and seasons.combine never failed
       and records.parse_listed_note never failed
       and records.parse_header never failed
       and headers.settle never failed

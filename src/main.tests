@@ -973,3 +973,24 @@ test "a damaged except line is refused, and so is a header with except" with sce
       == refusal(1, `standard input:1: a header lists a season's days, and can't have "except"`)
   })
 }
+
+test "an except line for a season that was given no days is refused" with scenarios {
+  with_tool(() => {
+    write_file("works.txt", march_works + "wroks: except 2027-03-05\n")
+    write_file("planned.txt", march_works)
+    write_file("mine.txt", "# Called off\n{called_off}\nfair: except 2028-01-01\n{called_off}")
+    header = "     = 2027-03-01 2027-03-14 works: 2027-03-03\n"
+    for (files, place, name) in [
+      ("works.txt", "works.txt:2", "wroks"),
+      ("mine.txt", "mine.txt:2", "works"),
+      ("planned.txt --seasons mine.txt", "mine.txt:4", "fair"),
+      ("mine.txt --seasons works.txt", "mine.txt:4", "fair"),
+    ] {
+      // A header doesn't count as giving days, and it makes no difference that there's no train.
+      for (command, input) in [("notes", march_train), ("notes", ""), ("expand", header)] {
+        expect run_command("{command} --seasons {files}", input: input)
+          == refusal(1, "{place}: no line gives \"{name}\" any days, so none can be taken out")
+      }
+    }
+  })
+}

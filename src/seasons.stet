@@ -15,7 +15,7 @@ pub type Seasons {
   taken_out: Map<Text, List<DateRange>> = Map(),
 }
 
-pub spec fn Seasons.has_name(self, name: Str) -> Bool { @given.has(name) }
+pub fn Seasons.has_name(self, name: Str) -> Bool { @given.has(name) }
 
 pub spec fn includes(ranges: [DateRange], day: Int) -> Bool {
   any range in ranges { range.first <= day <= range.last }
@@ -41,13 +41,13 @@ spec fn SeasonLine.takes_out(self, name: Str, day: Int) -> Bool {
   @is_except and @name == name and includes(@ranges, day)
 }
 
-pub fn Seasons.new() -> Seasons {
+fn Seasons.new() -> Seasons {
   claim every name: Text { not result.has_name(name) }
 
   Seasons {}
 }
 
-pub fn Seasons.add(edit self, line: SeasonLine) {
+fn Seasons.add(edit self, line: SeasonLine) {
   // Lines of each kind add up, so neither their order nor a repeat matters.
   claim every name: Text {
     @has_name(name) == ((old self).has_name(name) or (name == line.name and not line.is_except))
@@ -63,6 +63,20 @@ pub fn Seasons.add(edit self, line: SeasonLine) {
 
   edit by_name = if line.is_except { @taken_out } else { @given }
   by_name.get_or_insert(line.name, []).extend(line.ranges)
+}
+
+// The line at position `at` takes days out of a season that no line gives any.
+pub data UnknownSeason { at: Size }
+
+// An except line may come before the lines that give its season days.
+pub fn combine(lines: [SeasonLine]) -> Seasons {
+  var seasons = Seasons()
+  for line in lines { seasons.add(line) }
+  if lines.find_where(line => not seasons.has_name(line.name)) is some(at) {
+    fail UnknownSeason { at }
+  }
+
+  seasons
 }
 
 pub fn days_within(ranges: [DateRange], dates: Period) -> Set<DayNumber> {

@@ -3,8 +3,7 @@ import ./records { day_string, parse_season }
 
 // The days of "works" from May 1 to 10.
 fn works_in_may(file: Str) -> Text {
-  var seasons = Seasons()
-  for line in file.lines() { seasons.add(parse_season(line)) }
+  seasons = combine(file.lines().map(line => parse_season(line)))
   may = dates("2027-05-01", "2027-05-10")
   days = seasons.days("works", may) else return "unknown"
   expect days.all(each_day => may.has(each_day))
