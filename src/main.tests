@@ -994,3 +994,52 @@ test "an except line for a season that was given no days is refused" with scenar
     }
   })
 }
+
+fn Stretch.has(self, offset: Int) -> Bool { @first <= offset <= @first + @more }
+
+// It's after every period, so that a season always has a day left to be written with.
+const far_offset = 400
+
+test "a season with days taken out is the same as one that's written with just those left" (
+  drawn: DrawnTrains,
+  days_off: Offsets,
+  seasons: [Stretches; 2],
+  cuts: [Stretches; 2],
+  seed: u16,
+) with scenarios {
+  with_tool(() => {
+    write_seasonal_timetable(drawn, days_off, seasons)
+    var lines = season_file(seasons).lines().map(line => "{line}, {date_at(far_offset)}")
+    var left = "", rng = random.new(seed)
+    for number, stretches in seasons {
+      name = drawn_seasons[number].0
+      for cut in cuts[number] {
+        line = "{name}: except {date_at(cut.first)} to {date_at(cut.first + cut.more)}"
+        for _ in 0..rng.between(1, 2) { lines.push(line) }
+      }
+
+      for offset in season_offsets(number, stretches) + [far_offset] {
+        if not cuts[number].any(cut => cut.has(offset)) { left.add("{name}: {date_at(offset)}\n") }
+      }
+    }
+
+    write_file("left", left)
+    rng.shuffle(edit lines)
+    places = List.filled_by(lines.size, _ => FileNumber(rng.below(3)))
+    options = deal("split", lines, places).map(name => "--seasons {name}").join(" ")
+    notes = run_command(seasonal_notes.replace("--seasons seasons", options))
+    expect notes == run_command(seasonal_notes.replace("--seasons seasons", "--seasons left"))
+
+    days = run_command("days timetable seasonal")
+    expect run_command("expand", input: notes.stdout) == days
+    expect run_command("expand {options}", input: notes.stdout) == days
+
+    // A list from before the days were taken out is refused, or read, in the same way too.
+    earlier = run_command(seasonal_notes).stdout
+    bare = earlier.lines().filter(line => not line.contains("=")).join("\n") + "\n"
+    for input in [earlier, bare] {
+      expect run_command("expand --holidays days_off {options}", input: input)
+        == run_command("expand --holidays days_off --seasons left", input: input)
+    }
+  })
+}

@@ -89,3 +89,15 @@ for note, days in set(zip((line[29:] for line in lines[5:]), trains)):
 
 for words in [r"outside (ski), except .*; \w+ in \1, also", " back to work until ", "work from .* to "]:
     assert re.search(words, notes), f"no note had {words!r}"
+
+# The same seasons, written as all days but those that are taken out, give the same list.
+with open("always", "w") as file:
+    file.writelines(f"{name}: 0001-01-01 to 9999-12-31\n" for name in seasons)
+with open("called_off", "w") as file:
+    for name, days in seasons.items():
+        file.writelines(f"{name}: except {date}\n" for date in dates if date not in days)
+options = ["--holidays", "holidays", "--seasons", "called_off", "--seasons", "always"]
+assert run("notes", *options, stdin=records) == notes, "taking days out gave other notes"
+bare = "".join(f"{line}\n" for line in lines[5:])
+for text in [notes, bare]:
+    assert run("expand", *options, stdin=text) == listing, "taking days out gave other days"
