@@ -104,6 +104,8 @@ fn read_holidays(files: [cli.File]) -> Set<DayNumber> {
 }
 
 fn read_seasons(files: [cli.File]) -> Seasons {
+  claim if succeeds { seasons.combine never failed }
+
   var lines = List<SeasonLine>(), places = List<Place>()
   for file in files {
     read_file(file.path(), line => {
@@ -236,7 +238,7 @@ fn run(command: Command) -> Text {
       and records.parse_record never failed
       and records.parse_holiday never failed
       and records.parse_season never failed
-      and seasons.combine never failed
+      and read_seasons never failed
       and records.parse_listed_note never failed
       and records.parse_header never failed
       and headers.settle never failed

@@ -43,6 +43,7 @@ spec fn SeasonLine.takes_out(self, name: Str, day: Int) -> Bool {
 
 fn Seasons.new() -> Seasons {
   claim every name: Text { not result.has_name(name) }
+  claim every name: Text, day: DayNumber { not result.was_taken_out(name, day) }
 
   Seasons {}
 }
@@ -68,10 +69,50 @@ fn Seasons.add(edit self, line: SeasonLine) {
 // The line at position `at` takes days out of a season that no line gives any.
 pub data UnknownSeason { at: Size }
 
+spec fn gives_days_to(lines: [SeasonLine], name: Str) -> Bool {
+  any line in lines { not line.is_except and line.name == name }
+}
+
 // An except line may come before the lines that give its season days.
 pub fn combine(lines: [SeasonLine]) -> Seasons {
+  // A mistyped name is always noticed, and the refusal names the first.
+  claim succeeds == every line in lines {
+    if line.is_except { gives_days_to(lines, line.name) }
+  }
+
+  claim if fails UnknownSeason(unknown) {
+    unknown.at < lines.size
+      and lines[unknown.at].is_except
+      and not gives_days_to(lines, lines[unknown.at].name)
+      and every line in lines[..unknown.at] { gives_days_to(lines, line.name) }
+  }
+
+  claim if succeeds {
+    every name: Text { result.has_name(name) == gives_days_to(lines, name) }
+  }
+
+  // A season has the days that a line gives it and none takes out.
+  claim if succeeds {
+    every name: Text, day: DayNumber {
+      result.has(name, day)
+        == ((any line in lines { line.gives(name, day) })
+          and not any line in lines { line.takes_out(name, day) })
+    }
+  }
+
   var seasons = Seasons()
-  for line in lines { seasons.add(line) }
+  for at, line in lines {
+    invariant every name: Text, day: DayNumber {
+      seasons.was_given(name, day) == any done in lines[..at] { done.gives(name, day) }
+    }
+
+    invariant every name: Text, day: DayNumber {
+      seasons.was_taken_out(name, day) == any done in lines[..at] { done.takes_out(name, day) }
+    }
+
+    seasons.add(line)
+  }
+
   if lines.find_where(line => not seasons.has_name(line.name)) is some(at) {
     fail UnknownSeason { at }
   }
@@ -120,4 +161,19 @@ pub fn Seasons.all(self, dates: Period) -> List<Season> {
   }
 
   @given.map((name, ranges) => Season { name, days: @days_left(name, ranges, dates) })
+}
+
+// No line brings back a day that was called off, and none is lost, by where it stands or by being
+// repeated.
+pub proof fn order_and_repeats_change_nothing(
+  a: [SeasonLine],
+  b: [SeasonLine],
+  name: Text,
+  day: DayNumber,
+) {
+  require every line in a { b.has(line) }
+  require every line in b { a.has(line) }
+  claim if combine(a) returns x {
+    combine(b) returns y and x.has(name, day) == y.has(name, day)
+  }
 }
