@@ -61,6 +61,18 @@ their dates may overlap or be in any order. A name has up to 30 characters: word
 by single spaces. It can't be just `holidays`, or have the word `in`, `outside`, `from` or `until`. A
 line with a bad name, no date, a damaged date or a backward range is refused.
 
+A line with `except` and one space before its first date takes its days out of that season:
+
+    works: 2027-03-01 to 2027-05-31
+    works: except 2027-03-26 to 2027-03-29, 2027-05-01
+
+This leaves `2027-03-01 to 2027-03-25, 2027-03-30 to 2027-04-30, 2027-05-02 to 2027-05-31`, and those
+are the days that `notes` and `expand` use, and that a header lists. A season may have several such
+lines, in any `--seasons` file. Their order doesn't matter, so a later line can't put a day back.
+Taking out a day that the season doesn't have does nothing. An `except` line is refused for the same
+faults as any other, and also if no line gives its season days. So is `except` anywhere else among
+the dates.
+
 ## Lists of notes
 
          = 2026-12-21 2027-01-03 holidays: 2026-12-24, 2026-12-25, 2026-12-26, 2027-01-01
@@ -81,7 +93,7 @@ A list carries its holidays and seasons in headers, which have `=` in column 6.
   the header, and the message names the earliest date on which the two differ.
 - The same goes for two headers with one period and name, and for `--seasons` if it has that name.
 - A header with no date, a damaged date or a date outside its period is refused. A season's header is
-  read as a line of a season file is.
+  read as a line of a season file is, but it can't have `except`.
 
 **A note whose period has no header is read with `--holidays`, which nothing checks.** So for an old
 or hand-written list, or a note that's copied without its header, give `expand` the holidays that the
@@ -149,8 +161,10 @@ one that's named does depend on their order.
 
 **Proved,** about notes before they're put into words, and after they've been read:
 - Each day of a period has the right date and weekday, and is a holiday just if it's among those read.
-- Once a season's line is read, its days are added to that name, and nothing else changes. Each season
-  that the search is given has just the days of its name, within the period.
+- Once the lines of the season files are read, a season has just the days that a line gives it and no
+  `except` line takes out of it, in any order and however often each line arrives. They're refused just
+  when an `except` line's season was given no days, and the error has the first such line.
+- Each season that the search is given has just those days, within the period.
 - A clause that's fitted to a span covers exactly the running days in it, and excepts no running day.
   The two clauses of a pair do so between them, for the whole period.
 - `expand` has a train run on just the days that a clause covers. It refuses clauses that it has
@@ -176,7 +190,8 @@ program stops without printing if its days differ. That this never happens is on
   sparse day strings. One that skips clauses that are sure to be too long checks 85 whole years, with
   holidays, spans and exceptions. Both know seasons and pairs, and the second checks 16 years with them.
 - That seasons never make a note longer, or change one that names none.
-- That the order, repeats and splitting of a season's days never change what's printed.
+- That the order, repeats and splitting of a season's days never change what's printed, and that a
+  season with days taken out prints the same as one that's written with just the days that are left.
 - That `expand` alone turns the output of `notes` into that of `days`, and with any `--holidays` or
   `--seasons` does the same or refuses. That includes which headers are printed, and what they list.
 - That a list that's cut off at any byte gives no train wrong days.

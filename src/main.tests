@@ -864,6 +864,23 @@ test "notes uses the days that are left in a season, and its header lists just t
   })
 }
 
+test "the header for README.md's except line lists the days that are left" with scenarios {
+  with_tool(() => {
+    write_file(
+      "works.txt",
+      "works: 2027-03-01 to 2027-05-31\nworks: except 2027-03-26 to 2027-03-29, 2027-05-01\n",
+    )
+    days = "{"1".repeat(25)}0000{"1".repeat(32)}0{"1".repeat(30)}"
+    stdout = """
+           = 2027-03-01 2027-05-31 works: 2027-03-01 to 2027-03-25, 2027-03-30 to 2027-04-30, 2027-05-02 to 2027-05-31
+        9520 2027-03-01 2027-05-31 daily in works
+
+      """
+    input = "T   9520      1 2027-03-01 2027-05-31 {days}"
+    expect run_command("notes --seasons works.txt", input: input) == CommandResult { stdout }
+  })
+}
+
 test "a file takes days out of just one of another's seasons, whichever comes first"
     with scenarios {
   with_tool(() => {
