@@ -149,38 +149,37 @@ lists have just the days on its own side that its pattern gets wrong, and form r
   or a day on which its highest issue contradicts itself. The error names a conflict that's there.
 - Otherwise, each train and period that has a train record is listed once, by number and then by
   period, and no other is. Every day that a record mentions is in one of its train's periods.
-- Each day of each train follows the highest issue that mentions it, among that train's records.
+- Each day of each train follows the highest issue that mentions it, among that train's records. A
+  train record mentions every day of its period, and an amendment only the days marked 1.
 - Records give the same list of trains, or the same error, in any order and however often each arrives.
-- If a record, a holiday, a season, a note, a header or a set of amendments or headers is refused, or
-  opening or reading a file fails, no train is printed and the exit code isn't 0.
+  But if several lines are damaged, the one that's named depends on their order.
 
-These start from a line and end at the list of trains. That every named file is read is only tested,
-and so are splitting it into lines, skipping comments, collecting the records and printing the list.
-So is the limit of 371 days, which the claims take from the code. If several lines are damaged, the
-one that's named does depend on their order.
-
-**Proved,** about notes before they're put into words, and after they've been read:
-- Each day of a period has the right date and weekday, and is a holiday just if it's among those read.
-- Once the lines of the season files are read, a season has just the days that a line gives it and no
-  `except` line takes out of it, in any order and however often each line arrives. They're refused just
-  when an `except` line's season was given no days, and the error has the first such line.
-- Each season that the search is given has just those days, within the period.
-- A clause that's fitted to a span covers exactly the running days in it, and excepts no running day.
-  The two clauses of a pair do so between them, for the whole period.
-- `expand` has a train run on just the days that a clause covers. It refuses clauses that it has
-  read just when one excepts a day, without adding it back, that another covers.
-- Trains that share a search each get the note that a search of their own would find.
-
-**Proved,** about headers after they've been read:
-- They're refused just when one differs, in its period, from `--holidays` or from its season in
-  `--seasons`, or from another with the same period and name. The error has two that differ, and the
+**Proved,** about holidays, seasons and headers, once their lines have been read:
+- Each day of a period has the right date and weekday.
+- A season has just the days that a line gives it and no `except` line takes out, in any order and
+  however often each line arrives.
+- The seasons are refused just when an `except` line's season was given no days. The error is about the
+  first such line.
+- Headers are refused just when one differs from another with the same period and name, or, within its
+  period, from `--holidays` or from its season in `--seasons`. The error has two that differ, and the
   earliest date on which they do.
-- Otherwise, a period's calendar has just its header's holidays, or just the supplied ones if it has no
-  header, and the same goes for each season that it has. The headers' order changes neither that nor
-  whether they're refused. That a calendar has every season that it should is only tested.
+- For `notes`, a period's holidays and a season's days are just those that were supplied. For `expand`,
+  they're just the header's, or the supplied ones if there's no such header.
+- The order of the headers changes neither those days nor whether they're refused.
 
-**Checked on every call:** each finished note is read back by the code that `expand` uses, and the
-program stops without printing if its days differ. That this never happens is only tested.
+**Proved,** about the days that a note stands for, though not about its words:
+- Each clause that `notes` makes covers exactly the running days in its span, and excepts no running
+  day. In a pair, the two clauses share that job, for the whole period.
+- Once `expand` has read a note's clauses, the train runs on just the days that one of them covers.
+  They're refused just when one excepts a day, without adding it back, that another covers.
+- A train gets the same note whichever other trains are in the input.
+
+**Proved,** about refusals: if a record, a holiday, a season, a note, a header or a set of amendments
+or headers is refused, or opening or reading a file fails, no train is printed and the exit code isn't 0.
+
+**Checked on every call:** that a whole note gives its train's days. `notes` reads each one back with
+the code that `expand` uses, and stops without printing if the days differ. That it never has to stop
+is only tested.
 
 **Only tested:**
 - That a note's words mean its days. The check above shares its names for days and patterns with the
@@ -195,10 +194,13 @@ program stops without printing if its days differ. That this never happens is on
 - That `expand` alone turns the output of `notes` into that of `days`, and with any `--holidays` or
   `--seasons` does the same or refuses. That includes which headers are printed, and what they list.
 - That a list that's cut off at any byte gives no train wrong days.
-- That the commands pass on the holidays and seasons that were supplied and every header, in any order
-  of files and lines, read each note with its own period's calendar, and print it beside its own train.
-- Reading holiday files, season files, headers and the words of a note, the text of messages, and which
-  exit code is given.
+- The work around the proved parts: reading every named file, splitting it into lines, skipping
+  comments, passing on every record, holiday, season, header and clause in any order of files and lines,
+  using each train's own period, and printing the list with each train's own note or days.
+- That `notes` tries every season that has a day in the period, and that `expand` finds each one that a
+  note names.
+- Reading the lines of holiday files and season files, headers and the words of a note.
+- The limit of 371 days, the text of messages, and which exit code is given.
 
 On four cores, 20,000 trains took from 2 seconds, when most shared their days with others, to about
 25 seconds, when most had spans or exceptions of their own. **With four seasons,** 20,000 trains took
