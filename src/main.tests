@@ -1060,3 +1060,46 @@ test "a season with days taken out is the same as one that's written with just t
     }
   })
 }
+
+test "a list of dates begins with also, unless it's the note's first clause" with scenarios {
+  with_tool(() => {
+    input = """
+      T   9512      1 2027-05-03 2027-07-25 111110011011001111100111110011111001111100000000000000000000000000000000000100000000
+      T   9514      1 2027-05-03 2027-07-25 000001100000110000011000001100000110000011000000000000000000000001000000100000000000
+      T   9516      1 2027-05-03 2027-07-25 001000000000000000000000000000000000000011000001100000110000011000001100000110000011
+      T   9518      1 2027-05-03 2027-07-25 000001100000110000011000001100000000000000001000000000000001100111110011111001111100
+      T   9520      1 2027-05-03 2027-07-25 001000000000000000000000000000000000010000000000000000000000000000000000000100000000
+      T   9524      1 2027-05-03 2027-07-25 000000100000010000001000000100000010000001000000000100000100000000000000000000000000
+      T   9528      1 2027-05-03 2027-07-25 000000100000010000000000000100000010000001000000100000010000001000000100000010010000
+      """
+    stdout = """
+        9512 2027-05-03 2027-07-25 weekdays until June 11, except May 12; also July 17
+        9514 2027-05-03 2027-07-25 weekends until June 13; also July 7, 14
+        9516 2027-05-03 2027-07-25 May 5; weekends from June 12
+        9518 2027-05-03 2027-07-25 weekends until May 30; also June 16; weekdays from July 1
+        9520 2027-05-03 2027-07-25 May 5, June 9, July 17
+        9524 2027-05-03 2027-07-25 May 9, 16, 23, 30, June 6, 13, 23, 29
+        9528 2027-05-03 2027-07-25 Sundays, except May 23, July 25, also July 21
+
+      """
+    expect run_command("notes", input: input) == CommandResult { stdout }
+  })
+}
+
+test "expand reads a later list of dates with also or without" with scenarios {
+  with_tool(() => {
+    input = """
+        9512 2027-06-01 2027-06-14 weekdays until June 4, except June 2; also June 12
+        9514 2027-06-01 2027-06-14 weekdays until June 4, except June 2; June 12
+        9516 2027-06-01 2027-06-14 June 1; also June 3, 5 to 7; weekends from June 12
+
+      """
+    stdout = """
+        9512 2027-06-01 2027-06-14 10110000000100
+        9514 2027-06-01 2027-06-14 10110000000100
+        9516 2027-06-01 2027-06-14 10101110000110
+
+      """
+    expect run_command("expand", input: input) == CommandResult { stdout }
+  })
+}
