@@ -146,6 +146,11 @@ fn dates_text(days: [ModelDay], listed: [Int]) -> Text {
   entries.join(", ")
 }
 
+// A clause that's just a list of dates. `position` counts the running days before it.
+fn list_clause_text(days: [ModelDay], listed: [Int], position: Int) -> Text {
+  if position == 0 { dates_text(days, listed) } else { "also {dates_text(days, listed)}" }
+}
+
 fn clause_text(days: [ModelDay], name: Str, matches: [Bool], first: Int, last: Int) -> Text {
   var text = "{name}", except = List<Int>(), also = List<Int>()
   if first > 0 { text.add(" from {date_text(days, first, none)}") }
@@ -202,7 +207,7 @@ pub fn model_note(days: [ModelDay]) -> Text {
     for j in i..running.size {
       is_final = j == running.size - 1
       rest = if is_final { "" } else { "; {best[j + 1]}" }
-      notes.push(dates_text(days, running[i..j + 1]) + rest)
+      notes.push(list_clause_text(days, running[i..j + 1], i) + rest)
       for (name, matches) in patterns {
         var firsts = [running[i]].filter(at => matches[at])
         var lasts = [running[j]].filter(at => matches[at])
@@ -251,14 +256,14 @@ pub fn bounded_model_note(days: [ModelDay]) -> Text {
   // rest[at] is what follows a clause that ends on that day.
   var rest = List.filled(days.size, Text()), best = ""
   for i, start in reverse running {
-    best = dates_text(days, [start]) + rest[start]
+    best = list_clause_text(days, [start], i) + rest[start]
     var list = Floor { size: -", ".size }
     for last in start..days.size {
       list.add_day(days, last, false)
       floor = list.size + rest[last].size
       if not days[last].runs or floor > best.size { continue }
       listed = running.filter(at => start <= at <= last)
-      keep_better(edit best, floor, dates_text(days, listed) + rest[last])
+      keep_better(edit best, floor, list_clause_text(days, listed, i) + rest[last])
     }
 
     for (name, matches) in patterns {

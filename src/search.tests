@@ -1,5 +1,5 @@
 import random
-import time { Date, DayNumber }
+import time { Date, DayNumber, month_names }
 import ./calendar { Season }
 import ./helpers { dates, day, marks, season }
 import ./model { ModelDay, bounded_model_note, model_note }
@@ -324,4 +324,34 @@ test "a tie between pairs, or with another note, goes by ASCII order" {
   runs[changed] = not runs[changed]
   expect describe(with_seasons(weeks, seasons), runs)
     == bounded_model_note(model_days(weeks, runs, seasons))
+}
+
+fn begins_with_date(text: Str) -> Bool { text[0].is_digit() or month_names.has(text.cut(' ').0) }
+
+// Someone in a hurry takes "; " for a comma, and reads on from "except" until the dates end.
+fn apparent_exceptions(note: Str) -> List<Text> {
+  note.replace("; ", ", ").split_text(", except ")[1..].map(rest => {
+    entries = rest.split_text(", ")
+    entries[..entries.find_where(entry => not begins_with_date(entry)) else entries.size].join(", ")
+  })
+}
+
+test "no running day looks like an exception, and no date comes straight after a semicolon" {
+  set_time_limit(120s)
+  var rng = random.new(each(0..300))
+  weeks = random_weeks(edit rng, rng.between(60, 120))
+  seasons = random_seasons(weeks, edit rng, 1)
+  changes = rng.below(12)
+  (year, runs) = if rng.chance(0.8) {
+    (weeks, random_runs(weeks, edit rng, changes))
+  } else {
+    (with_seasons(weeks, seasons), seasonal_runs(weeks, seasons, edit rng, changes))
+  }
+
+  note = describe(year, runs)
+  for list in apparent_exceptions(note) {
+    for at, is_listed in reader.expand(list, year) { expect not (is_listed and runs[at]) }
+  }
+
+  expect not note.split_text("; ")[1..].any(text => begins_with_date(text))
 }

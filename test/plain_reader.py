@@ -1,5 +1,6 @@
 # Reads a note as a dispatcher would, from README.md's "Notes" alone. It shares nothing with the
-# program, and it's strict: it fails on a date that could mean two days, or that's out of order.
+# program, and it's strict: it fails on a date that could mean two days, that's out of order, or
+# that comes straight after "; ".
 import re
 
 MONTHS = (
@@ -67,9 +68,12 @@ def read_pattern(text, dates, holidays):
     return {date for date in dates if SHORT_WEEKDAYS[date.weekday()] in names}
 
 
-def read_clause(text, dates, holidays, seasons):
+def read_clause(text, is_first, dates, holidays, seasons):
     if text.split(" ")[0] in MONTHS:
+        assert is_first, f"{text} could be taken for more of the clause before it"
         return read_list(text, dates)
+    if text.startswith("also ") and not is_first:
+        return read_list(text.removeprefix("also "), dates)
     parts = CLAUSE.fullmatch(text)
     first, last = dates[0], dates[-1]
     if parts["start"]:
@@ -86,6 +90,6 @@ def read_clause(text, dates, holidays, seasons):
 # Returns the day string for `dates`, which are the days of the note's period in order.
 def read_note(note, dates, holidays, seasons=None):
     running = set()
-    for text in note.split("; ") if note != "never" else []:
-        running |= read_clause(text, dates, holidays, seasons)
+    for at, text in enumerate(note.split("; ") if note != "never" else []):
+        running |= read_clause(text, at == 0, dates, holidays, seasons)
     return "".join("1" if date in running else "0" for date in dates)

@@ -71,5 +71,7 @@ for index, (first, size) in enumerate(periods):
     assert run("expand", stdin=notes) == listing, "the list doesn't carry its holidays"
     all_notes += notes
 
-for words in ["never", "; ", " from ", " until ", ", except ", ", also ", " not holidays", " 2024,"]:
+for words in [
+    "never", "; ", "; also ", " from ", " until ", ", except ", ", also ", " not holidays", " 2024,",
+]:
     assert words in all_notes, f"no note had {words!r}"
