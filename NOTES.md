@@ -22,6 +22,7 @@ None.
    comes last.
 10. A season with days taken out gives the same notes, headers and day strings as one that's written
     with just the days that are left.
+11. No note that `notes` prints has a date straight after `; `.
 
 ## Other rules
 - `notes` and `days` list trains by number, and then by period. `expand` keeps its input's order.
@@ -47,7 +48,8 @@ None.
   even if those overlap.
 - `--holidays` with an empty file says that there are no holidays, so it differs from every header.
 - `expand` accepts notes that `notes` wouldn't write, such as `Mon-Fri` or clauses that overlap. In
-  one clause, "also" overrides "except". A day that one clause excepts and another covers is refused.
+  one clause, "also" overrides "except". A day that one clause excepts and another covers is refused,
+  even if that other clause begins with `also`. Only a list of dates may begin with it.
 - A season's line may have spaces at its ends and after its colon, but not before the colon. Its dates
   are separated by exactly `, ` or ` to `. A range may have one day, or any number of years.
 - An `except` line's season may be given its days in any `--seasons` file, so its name is checked once

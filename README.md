@@ -121,14 +121,18 @@ clause is either a list of dates, or these parts, of which only the first is req
 | days without the train | `, except December 24, 31, July 1 to August 29` |
 | extra days | `, also May 10` |
 
+A list of dates begins with `also` unless it's the note's first clause, as in `weekdays until June 11,
+except May 12; also July 17`. `expand` reads it without `also` too, as old lists have it, but refuses a
+note that begins with `also`.
+
 Ranges include both ends. A month isn't repeated within a list or a range, unless it starts a range
 that ends in another month. A date that occurs twice in the period is written in full, as in
 `December 12 2024`.
 
 ### Which note is chosen
 
-The note with the fewest characters wins, and a tie goes to the first in ASCII order. The notes
-considered are all those in which:
+The note with the fewest characters wins, counting every `also`, and a tie goes to the first in ASCII
+order. The notes considered are all those in which:
 
 - The clauses describe one span after another, without overlapping.
 - Each pattern is any set of weekdays. If the period has holidays, it may add or leave out all of them.
@@ -188,6 +192,7 @@ is only tested.
 - That the note is the shortest, and how ties go. A model that writes out every clause checks short or
   sparse day strings. One that skips clauses that are sure to be too long checks 85 whole years, with
   holidays, spans and exceptions. Both know seasons and pairs, and the second checks 16 years with them.
+- That no note has a date straight after `; `, so that no running day looks like an exception.
 - That seasons never make a note longer, or change one that names none.
 - That the order, repeats and splitting of a season's days never change what's printed, and that a
   season with days taken out prints the same as one that's written with just the days that are left.

@@ -17,6 +17,7 @@ pub const clause_separator = "; "
 pub const list_separator = ", "
 pub const except_label = ", except "
 pub const also_label = ", also "
+pub const also_word = "also "
 pub const from_word = " from "
 pub const to_word = " to "
 pub const until_word = " until "
@@ -180,8 +181,14 @@ fn bounds_text(span: Span, year: Calendar) -> Text {
   }
 }
 
-pub fn Clause.text(self, year: Calendar) -> Text {
-  if @pattern == no_days { return list_text(@also, year) }
+// What a clause that only lists dates begins with. Straight after "except May 12; ", its dates
+// would look like more exceptions.
+pub fn list_opening(is_first: Bool) -> Str {
+  if is_first { "" } else { also_word }
+}
+
+pub fn Clause.text(self, year: Calendar, is_first: Bool = true) -> Text {
+  if @pattern == no_days { return "{list_opening(is_first)}{list_text(@also, year)}" }
   var text = @pattern.text(year) + bounds_text(@span, year)
   if not @except.is_empty() { text.add(except_label + list_text(@except, year)) }
   if not @also.is_empty() { text.add(also_label + list_text(@also, year)) }

@@ -97,12 +97,14 @@ fn read_pattern(text: Str, year: Calendar) -> Pattern {
   Pattern { ..weekly, side: Side { relation, season } }
 }
 
-fn read_clause(text: Str, year: Calendar) -> Clause {
-  if parse_month(text.cut(' ').0) is not none {
+fn read_clause(text: Str, year: Calendar, is_first: Bool) -> Clause {
+  // Old lists have no "also" before a clause's dates.
+  dates = text.trim_prefix(clause.list_opening(is_first))
+  if parse_month(dates.cut(' ').0) is not none {
     return Clause {
       pattern: no_days,
       span: Span { first: 0, last: year.size() - 1 },
-      also: read_list(text, year),
+      also: read_list(dates, year),
     }
   }
 
@@ -173,5 +175,6 @@ pub fn expand(note: Str, year: Calendar) -> List<Bool> {
   }
 
   if note == clause.no_running_days { return List.filled(year.size(), false) }
-  covered_days(note.split_text(clause.clause_separator).map(text => read_clause(text, year)), year)
+  texts = note.split_text(clause.clause_separator)
+  covered_days(List.filled_by(texts.size, at => read_clause(texts[at], year, at == 0)), year)
 }

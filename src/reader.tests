@@ -40,6 +40,18 @@ test "a note that can't be understood is refused" {
     == `"April 30" is an exception in one clause, but runs in another`
 }
 
+test "a clause may begin with also only if it's a list of dates, and isn't the first" {
+  expect in_fortnight("weekdays until May 2; also May 6; also May 8 to 10") == "11111000101110"
+  expect in_fortnight("also May 6") == `"also May 6" isn't a pattern of days`
+  expect in_fortnight("also May 6; also May 6") == `"also May 6" isn't a pattern of days`
+  for text in ["also", "also 7", "also weekends", "also also May 7", "also  May 7"] {
+    expect in_fortnight("May 6; {text}") == "\"{text}\" isn't a pattern of days"
+  }
+
+  expect in_fortnight("weekdays, except May 2; also May 2")
+    == `"May 2" is an exception in one clause, but runs in another`
+}
+
 test "a note about holidays is refused if the period has none" {
   week = Calendar(dates("2025-05-05", "2025-05-11"), Set.of([day("2024-05-08")]))
   name = each("workdays", "holidays", "Sundays and holidays", "daily but not holidays")
@@ -96,7 +108,7 @@ test "a date that occurs twice needs its year" {
 test "any four of a note's words are read or refused, without a panic" {
   words = [
     "", "daily", "May 6", "5", "April", " ", ", ", "; ", " from ", " to ", " until ", ", except ",
-    ", also ", " in ", " outside works",
+    ", also ", "; also ", " in ", " outside works",
   ]
   year = Calendar(dates("2025-04-28", "2025-05-11"), Set(), [season("works", "2025-05-01", "11")])
   for a in words {

@@ -153,6 +153,8 @@ fn Search.new(year: Calendar, runs: [Bool]) -> Search {
   Search { year, runs, next_running, prefixes }
 }
 
+fn Search.is_first_clause(self, start: Size) -> Bool { start == @next_running[0] }
+
 // Offers each clause that has this pattern, and whose span begins at `first`.
 fn Search.try_spans(edit self, start: Size, first: Size, candidate: Candidate) {
   end = @runs.size
@@ -160,6 +162,8 @@ fn Search.try_spans(edit self, start: Size, first: Size, candidate: Candidate) {
   var fixed_size = @prefixes[start].size + clause.clause_separator.size
   if has_heading {
     fixed_size += candidate.name_size + opening_size(@year, first)
+  } else {
+    fixed_size += clause.list_opening(@is_first_clause(start)).size
   }
 
   room = @prefixes[end].size - fixed_size
@@ -252,7 +256,8 @@ fn Search.write_note(self) -> Text {
   for at in reverse 0..endings.size {
     rest = copy endings[at] else continue
     for step in @prefixes[at].last_steps {
-      var ending = clause.fit(@year, @runs, step.pattern, step.span).text(@year)
+      fitted = clause.fit(@year, @runs, step.pattern, step.span)
+      var ending = fitted.text(@year, is_first: @is_first_clause(step.start))
       if not rest.is_empty() { ending.add("{clause.clause_separator}{rest}") }
       if endings[step.start] is some(other) and other <= ending { continue }
       endings[step.start] = ending
