@@ -1103,3 +1103,18 @@ test "expand reads a later list of dates with also or without" with scenarios {
     expect run_command("expand", input: input) == CommandResult { stdout }
   })
 }
+
+const daily_train = "T    671      1 2026-12-21 2027-01-03 11111111111111\n"
+
+fn refusal_as_empty(source: Str) -> CommandResult {
+  refusal(1, "{source} is empty, so its records may have been lost")
+}
+
+test "a train doesn't run at Christmas because its amendments arrived empty" with scenarios {
+  with_tool(() => {
+    write_file("trains.txt", daily_train)
+    write_file("amendments.txt", "")
+    expect run_command("notes trains.txt amendments.txt") == refusal_as_empty("amendments.txt")
+    expect run_command("days trains.txt -") == refusal_as_empty("standard input")
+  })
+}
