@@ -1118,3 +1118,47 @@ test "a train doesn't run at Christmas because its amendments arrived empty" wit
     expect run_command("days trains.txt -") == refusal_as_empty("standard input")
   })
 }
+
+// What a transfer leaves of a file that cancels one day, or what's sent if there's nothing to say.
+type Arrival = whole | emptied | comment | blank_line | space | byte_order_mark
+
+fn Arrival.contents(self, date: Date) -> Text {
+  match self {
+    :whole => "C    671      2 {date} {date} 1\n"
+    :emptied => ""
+    :comment => "# None this week"
+    :blank_line => "\n"
+    :space => " "
+    :byte_order_mark => "\u{feff}"
+  }
+}
+
+type Dashes = Int where 0 <= it <= 3
+
+test "records are refused just when a source that's read has no bytes, wherever it's named" (
+  arrivals: [Arrival; 3],
+  dashes: Dashes,
+  wants_notes: Bool,
+  seed: u16,
+) with scenarios {
+  with_tool(() => {
+    sources = ["a", "b", "-"]
+    write_file("daily", daily_train)
+    for at in 0..2 { write_file(sources[at], arrivals[at].contents(date_at(at))) }
+    var files = copy ["daily", "a", "b"][..] + List.filled(dashes, "-"), rng = random.new(seed)
+    rng.shuffle(edit files)
+    command = if wants_notes { "notes" } else { "days" }
+    outcome = run_command("{command} {files.join(" ")}", input: arrivals[2].contents(date_at(2)))
+
+    read = files.filter_map(file => sources.find(file))
+    if read.first_where(at => arrivals[at] == :emptied) is some(at) {
+      expect outcome == refusal_as_empty(if at == 2 { "standard input" } else { sources[at] })
+      return
+    }
+
+    days = List.filled_by(14, at => if read.has(at) and arrivals[at] == :whole { "0" } else { "1" })
+    expect outcome.exit_code == 0
+    expect (if wants_notes { run_command("expand", input: outcome.stdout) } else { outcome })
+      == CommandResult { stdout: "   671 2026-12-21 2027-01-03 {days.join("")}\n" }
+  })
+}
