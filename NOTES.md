@@ -13,7 +13,8 @@ None.
 4. No description that's considered is shorter than the note, and a tie always goes the same way.
 5. Input that's damaged or contradicts itself is refused, and nothing is printed for it. No
    amendment is dropped for want of a train or a day to apply it to.
-6. Every file that's named is read to its end, or else nothing is printed.
+6. Every file that's named is read to its end, or else nothing is printed. Nor is anything printed if a
+   file of records has no bytes.
 7. A list from `notes` that's cut off at any byte never gives a train wrong days.
 8. Seasons never make a note longer, and a note that names none is the one that's printed without
    `--seasons`.
@@ -39,6 +40,8 @@ None.
   name. Anything else after the date is the name, so `2024-12-24 to 26` is one holiday.
 - The first problem stops the run, and no train is printed. `expand` reads every file and checks the
   headers before it looks at any note.
+- Standard input that has no bytes is refused as records however often `-` is named. If it has any, a
+  second `-` isn't taken for an empty file. A byte order mark alone counts as bytes.
 - `days` prints a listing and not a train record, so that its output can't be fed back in and hide
   an earlier issue that arrives late.
 - "weekdays" is every Monday to Friday, holidays included. "workdays" leaves the holidays out.

@@ -41,6 +41,11 @@ On each day, the highest issue that mentions the day decides. A holiday file has
 each line, which a name may follow. Repeat `--holidays` to use several files, such as one for each
 calendar year. Blank lines and lines that begin with `#` are skipped in every file.
 
+`notes` and `days` refuse a file of records, or standard input, that has no bytes at all, as after a
+failed transfer. To say that there are no amendments, give a file with just a comment or a blank line.
+Lists, holiday files and season files may be empty. **A file of records that's cut between two lines
+can't be noticed, and may give wrong days.**
+
 ## Seasons
 
 A season is a named set of days, which a note names if that makes it shorter.
@@ -199,6 +204,7 @@ is only tested.
 - That `expand` alone turns the output of `notes` into that of `days`, and with any `--holidays` or
   `--seasons` does the same or refuses. That includes which headers are printed, and what they list.
 - That a list that's cut off at any byte gives no train wrong days.
+- That an empty file of records is refused.
 - The work around the proved parts: reading every named file, splitting it into lines, skipping
   comments, passing on every record, holiday, season, header and clause in any order of files and lines,
   using each train's own period, and printing the list with each train's own note or days.

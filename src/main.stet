@@ -57,18 +57,21 @@ Place is Shown {
 // A BadLine, with the place where it was found.
 data InputError { place: Place, message: Text }
 
+// A file of records that has no bytes at all, as a failed transfer leaves it.
+data EmptyFile { source: Text }
+
 // Only the last line of a file can be without its ending.
 data Line { bytes: [u8], has_ending: Bool, place: read Place }
 
 const byte_order_mark = "\u{feff}"
 
 // Passes on each line that isn't blank or a comment. `each_line` wouldn't say whether it was ended.
-fn read_file(path: Path?, handle: fn(Line) fails BadLine) {
+fn read_file(path: Path?, may_be_empty: Bool, handle: fn(Line) fails BadLine) {
   source = if path is some(named) { "{named}" } else { "standard input" }
   var input = io.reader_or_stdin(path), place = Place { source, line_number: 0 }
   loop {
     start = input.position()
-    raw = input.read_until('\n') else return
+    raw = input.read_until('\n') else break
     has_ending = input.position() > start + raw.size
     var bytes = raw[..]
     if start == 0 { bytes = bytes.strip_prefix(byte_order_mark) else bytes }
@@ -81,23 +84,31 @@ fn read_file(path: Path?, handle: fn(Line) fails BadLine) {
       fail InputError { place, message: e.message }
     }
   }
+
+  if place.line_number == 0 and not may_be_empty { fail EmptyFile { source } }
 }
 
-fn read_files(files: [cli.FileOrDash], handle: fn(Line) fails BadLine) {
-  if files.is_empty() { read_file(none, handle) }
-  for file in files { read_file(file.path(), handle) }
+fn read_files(files: [cli.FileOrDash], may_be_empty: Bool, handle: fn(Line) fails BadLine) {
+  if files.is_empty() { read_file(none, may_be_empty, handle) }
+  first_dash = files.find_where(file => file.path() is none)
+  for at, file in files {
+    is_used_up = file.path() is none and first_dash != at  // The first "-" read standard input.
+    read_file(file.path(), may_be_empty or is_used_up, handle)
+  }
 }
 
 fn read_trains(files: [cli.FileOrDash]) -> List<Train> {
   var input = List<Record>()
-  read_files(files, line => input.push(records.parse_record(line.bytes)))
+  read_files(files, may_be_empty: false, line => input.push(records.parse_record(line.bytes)))
   amendments.apply(input)
 }
 
 fn read_holidays(files: [cli.File]) -> Set<DayNumber> {
   var holidays = Set<DayNumber>()
   for file in files {
-    read_file(file.path(), line => { holidays.add(records.parse_holiday(line.bytes)) })
+    read_file(file.path(), may_be_empty: true, line => {
+      holidays.add(records.parse_holiday(line.bytes))
+    })
   }
 
   holidays
@@ -108,7 +119,7 @@ fn read_seasons(files: [cli.File]) -> Seasons {
 
   var lines = List<SeasonLine>(), places = List<Place>()
   for file in files {
-    read_file(file.path(), line => {
+    read_file(file.path(), may_be_empty: true, line => {
       lines.push(records.parse_season(line.bytes))
       places.push(line.place)
     })
@@ -156,7 +167,7 @@ fn expand_notes(input: ExpandOptions) -> List<Train> {
 
   // A header may come after its notes, so none of them is expanded until every file has been read.
   var all_headers = List<Header>(), header_places = List<Place>(), notes = List<(List<u8>, Place)>()
-  read_files(input.files, line => {
+  read_files(input.files, may_be_empty: true, line => {
     // What's left of a note that's cut off may be another note.
     if not line.has_ending {
       fail BadLine { message: "the line ending is missing, so the list may have been cut off" }
@@ -289,6 +300,7 @@ fn main() -> u8 {
   output = run(command) catch e {
     return match e {
       InputError(bad) => report(1, "{bad.place}: {bad.message}")
+      EmptyFile(empty) => report(1, "{empty.source} is empty, so its records may have been lost")
       TrainError(conflict) => report(1, "{conflict}")
       io.Error(unreadable) => report(2, unreadable.unquoted())
     }

@@ -39,6 +39,10 @@ fn refusal(exit_code: u8, message: Str) -> CommandResult {
   CommandResult { exit_code, stderr: "daynotes: {message}\n" }
 }
 
+fn refusal_as_empty(source: Str) -> CommandResult {
+  refusal(1, "{source} is empty, so its records may have been lost")
+}
+
 test "days applies amendments, whatever order the files are in" with scenarios {
   with_tool(() => {
     for files in ["trains second third", "third second trains", "second third trains second"] {
@@ -49,8 +53,8 @@ test "days applies amendments, whatever order the files are in" with scenarios {
 
 test "every file is read, however many there are" with scenarios {
   with_tool(() => {
-    write_file("empty", "")
-    expect run_command("days trains {"empty ".repeat(50)}second third").stdout == amended_days
+    write_file("blank", "\n")
+    expect run_command("days trains {"blank ".repeat(50)}second third").stdout == amended_days
   })
 }
 
@@ -58,7 +62,8 @@ test "standard input is read for a dash, or if there are no files" with scenario
   with_tool(() => {
     expect run_command("days trains - second", input: third_issue).stdout == amended_days
     expect run_command("days", input: third_issue + second_issue + trains).stdout == amended_days
-    expect run_command("days") == CommandResult {}
+    expect run_command("days", input: "\n") == CommandResult {}
+    expect run_command("days") == refusal_as_empty("standard input")
   })
 }
 
@@ -135,7 +140,8 @@ test "notes describes each train after its amendments" with scenarios {
       stdout: "    77 2025-05-05 2025-05-25 weekends\n  9512 2025-05-05 2025-05-25 weekdays, except May 9\n",
     }
 
-    expect run_command("notes") == CommandResult {}
+    expect run_command("notes", input: "\n") == CommandResult {}
+    expect run_command("notes") == refusal_as_empty("standard input")
     expect run_command("notes second")
       == refusal(1, "train 9512: 2025-05-08 is amended, but no train record covers it")
   })
@@ -174,10 +180,10 @@ test "a timetable year's holidays can come in a file for each calendar year" wit
 
 type FileNumber = Int where 0 <= it < 3
 
-// Deals the lines among three files, and returns the files' names.
-fn deal(kind: Str, lines: [Text], places: [FileNumber]) -> List<Text> {
+// Deals the lines among three files that begin with `top`, and returns the files' names.
+fn deal(kind: Str, lines: [Text], places: [FileNumber], top: Str = "") -> List<Text> {
   List.filled_by(3, file => {
-    var contents = ""
+    var contents = "{top}"
     for at, line in lines {
       if places[at] == file { contents.add("{line}\n") }
     }
@@ -198,7 +204,8 @@ test "every line counts, however the input is split among files and whatever the
     input = days_off.map(date => "C      1      2 {date} {date} 1")
       + ["T      1      1 2025-04-28 2025-05-11 11111001111100"]
     var options = deal("holidays", days_off, holiday_places).map(name => "--holidays {name}")
-    var arguments = options + deal("records", input, record_places), rng = random.new(seed)
+    var arguments = options + deal("records", input, record_places, top: "# Records\n")
+    var rng = random.new(seed)
     rng.shuffle(edit options)
     rng.shuffle(edit arguments)
 
@@ -1004,7 +1011,7 @@ test "an except line for a season that was given no days is refused" with scenar
       ("mine.txt --seasons works.txt", "mine.txt:4", "fair"),
     ] {
       // A header doesn't count as giving days, and it makes no difference that there's no train.
-      for (command, input) in [("notes", march_train), ("notes", ""), ("expand", header)] {
+      for (command, input) in [("notes", march_train), ("notes", "\n"), ("expand", header)] {
         expect run_command("{command} --seasons {files}", input: input)
           == refusal(1, "{place}: no line gives \"{name}\" any days, so none can be taken out")
       }
@@ -1105,10 +1112,6 @@ test "expand reads a later list of dates with also or without" with scenarios {
 }
 
 const daily_train = "T    671      1 2026-12-21 2027-01-03 11111111111111\n"
-
-fn refusal_as_empty(source: Str) -> CommandResult {
-  refusal(1, "{source} is empty, so its records may have been lost")
-}
 
 test "a train doesn't run at Christmas because its amendments arrived empty" with scenarios {
   with_tool(() => {

@@ -41,6 +41,15 @@ test "$status" = 1
 test ! -s expanded
 grep -q 'standard input:5: the line ending is missing' message
 
+# So is a transfer that sent nothing. A second "-" isn't taken for one, in a pipe or from a file.
+status=0
+true | "$PROGRAM" days "$examples/trains.txt" - > expanded 2> message || status=$?
+test "$status" = 1
+test ! -s expanded
+grep -q 'standard input is empty' message
+cat "$examples/amendments.txt" | "$PROGRAM" days - "$examples/trains.txt" - | diff days -
+"$PROGRAM" days - "$examples/trains.txt" - < "$examples/amendments.txt" | diff days -
+
 # Output that's lost isn't reported as a success, whatever it was.
 check_full_disk() {
   "$PROGRAM" "$@" > output
