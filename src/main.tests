@@ -1165,3 +1165,15 @@ test "records are refused just when a source that's read has no bytes, wherever 
       == CommandResult { stdout: "   671 2026-12-21 2027-01-03 {days.join("")}\n" }
   })
 }
+
+test "a cancellation that's written with 0 is refused" with scenarios {
+  with_tool(() => {
+    complaint = "the day string has no 1, and 1 marks the days to cancel or add"
+    zero = "C   9512      2 2025-05-09 2025-05-09 0\n"
+    write_file("trains.txt", "T   9512      1 2025-05-05 2025-05-18 11111001111100\n")
+    write_file("amendments.txt", "C   9512      2 2025-05-07 2025-05-09 010\n{zero}")
+    expect run_command("days trains.txt amendments.txt")
+      == refusal(1, "amendments.txt:2: {complaint}")
+    expect run_command("notes", input: zero) == refusal(1, "standard input:1: {complaint}")
+  })
+}
