@@ -387,6 +387,17 @@ pub fn apply(all_records: [Record]) -> List<Train> {
   trains
 }
 
+// No record is accepted for a train that doesn't exist, or without mentioning one of its days.
+pub proof fn every_record_reaches_a_train(all_records: [Record], record: Record) {
+  require all_records.has(record)
+  claim if apply(all_records) returns trains {
+    any train in trains {
+      train.number == record.train
+        and any day in train.period.first..=train.period.last { mentions(record, day) }
+    }
+  }
+}
+
 // Records give the same trains, or the same error, in any order and however often each arrives.
 pub proof fn order_and_repeats_change_nothing(a: [Record], b: [Record]) {
   require every record in a { b.has(record) }

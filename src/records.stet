@@ -23,9 +23,10 @@ pub table Kind | letter: u8 {
 // A train or issue number, which has six columns.
 pub type Number = Int where 0 <= it <= 999_999
 
-// `marks` has an item for each day of the period, which is true where the day string has a 1.
+// `marks` has an item for each day of the period, which is true where the day string has a 1. An
+// amendment speaks only of those days, so it needs at least one.
 pub data Record { kind: Kind, train: Number, issue: Number, period: Period, marks: List<Bool> }
-  where marks.size == period.size()
+  where marks.size == period.size() and (kind == :train or marks.has(true))
 
 pub data ListedNote { train: Number, period: Period, note: Str }
 

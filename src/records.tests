@@ -42,6 +42,18 @@ test problem_in {
   "T      1      1 2025-05-05"                => "the line is cut short"
 }
 
+test "a day string of zeros is refused in an amendment, but not in a train record" {
+  letter = each("T", "A", "C")
+  digits = each(0..8).to_radix(2, 3)
+  line = "{letter}      1      1 2025-05-05 2025-05-07 {digits}{each("", "  ")}"
+  expect problem_in(line)
+    == if letter != "T" and digits == "000" {
+      "the day string has no 1, and 1 marks the days to cancel or add"
+    } else {
+      "none"
+    }
+}
+
 test "a record that's cut off anywhere is refused" {
   line = "T   9512     17 2025-05-05 2025-05-11 1111100"
   expect parse_record(line[..each(0..line.size)]) fails BadLine { .. }
