@@ -12,7 +12,7 @@ None.
    expands to. Nor does a record that arrives twice.
 4. No description that's considered is shorter than the note, and a tie always goes the same way.
 5. Input that's damaged or contradicts itself is refused, and nothing is printed for it. No
-   amendment is dropped for want of a train or a day to apply it to.
+   amendment is dropped for want of a train or a day to apply it to, or for marking no day.
 6. Every file that's named is read to its end, or else nothing is printed. Nor is anything printed if a
    file of records has no bytes.
 7. A list from `notes` that's cut off at any byte never gives a train wrong days.

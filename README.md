@@ -37,9 +37,13 @@ pipe, as with `| head`, ends it quietly with 141.
 | 17–26, 28–37 | the first and last days of the record's period, which has up to 371 days |
 | 39 on | a 0 or a 1 for each day of that period |
 
-On each day, the highest issue that mentions the day decides. A holiday file has a YYYY-MM-DD date on
-each line, which a name may follow. Repeat `--holidays` to use several files, such as one for each
-calendar year. Blank lines and lines that begin with `#` are skipped in every file.
+On each day, the highest issue that mentions the day decides. A `C` or `A` record that marks no day
+with 1 is refused, but a train record may have only zeros.
+
+A holiday file has a YYYY-MM-DD date on each line, which a name may follow. Repeat `--holidays` to use
+several files, such as one for each calendar year.
+
+Blank lines and lines that begin with `#` are skipped in every file.
 
 `notes` and `days` refuse a file of records, or standard input, that has no bytes at all, as after a
 failed transfer. To say that there are no amendments, give a file with just a comment or a blank line.
@@ -152,12 +156,13 @@ lists have just the days on its own side that its pattern gets wrong, and form r
 ## What's proved, and what isn't
 
 **Proved,** about records and amendments:
-- A line is read as a record just when it has the layout above, and the record has what's in its
-  columns.
+- A line is read as a record just when it has the layout above and, for `C` or `A`, marks a day. The
+  record has what's in its columns.
 - Records are refused just when a train has overlapping periods, an amended day outside its periods,
   or a day on which its highest issue contradicts itself. The error names a conflict that's there.
 - Otherwise, each train and period that has a train record is listed once, by number and then by
-  period, and no other is. Every day that a record mentions is in one of its train's periods.
+  period, and no other is. Every record mentions a day, and each day that it mentions is in one of its
+  train's periods.
 - Each day of each train follows the highest issue that mentions it, among that train's records. A
   train record mentions every day of its period, and an amendment only the days marked 1.
 - Records give the same list of trains, or the same error, in any order and however often each arrives.

@@ -77,6 +77,7 @@ test "trains are kept apart, and sorted by number" {
 
 // These have few values, so that records often meet on a train, an issue and a day.
 type Few = Int where 1 <= it <= 3
+
 data Sketch { kind: Kind, train: Few, issue: Few, first: Few, marked: [Bool; 2] }
   where kind == :train or marked.has(true)
 

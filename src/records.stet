@@ -155,7 +155,12 @@ pub fn parse_record(line: [u8]) -> Record {
   train = train_field.number(line)
   issue = issue_field.number(line)
   dates = read_period(line, first_field, last_field)
-  Record { kind, train, issue, period: dates, marks: read_marks(line, dates.size()) }
+  marks = read_marks(line, dates.size())
+  if kind != :train and not marks.has(true) {
+    fail BadLine { message: "the day string has no 1, and 1 marks the days to cancel or add" }
+  }
+
+  Record { kind, train, issue, period: dates, marks }
 }
 
 pub fn parse_listed_note(line: [u8]) -> ListedNote {

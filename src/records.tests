@@ -15,7 +15,7 @@ test "each field is read from its columns" {
   }
 
   expect parse_record("A 999999 999999 2025-05-05 2025-05-05 1").kind == :add
-  expect parse_record("C      0      0 2025-05-05 2025-05-05 0").kind == :cancel
+  expect parse_record("C      0      0 2025-05-05 2025-05-05 1").kind == :cancel
 }
 
 test "padding doesn't change a record" {
