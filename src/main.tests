@@ -1177,3 +1177,31 @@ test "a cancellation that's written with 0 is refused" with scenarios {
     expect run_command("notes", input: zero) == refusal(1, "standard input:1: {complaint}")
   })
 }
+
+test "except on the wrong side of the colon is refused, in a season file or an old list"
+    with scenarios {
+  with_tool(() => {
+    works = "works: 2027-03-01 to 2027-05-31\n"
+    note = "  9520 2027-03-22 2027-04-04 daily outside works\n"
+    for name in ["works except", "except works"] {
+      complaint = "the name \"{name}\" can't have the word \"except\""
+      line = "{name}: 2027-03-26 to 2027-03-29\n"
+      write_file("works.txt", works + line)
+      for (command, input) in [("expand", note), ("notes", march_train)] {
+        expect run_command("{command} --seasons works.txt", input: input)
+          == refusal(1, "works.txt:2: {complaint}")
+      }
+
+      old_note = note.replace("works", name)
+      expect run_command("expand", input: "     = 2027-03-22 2027-04-04 {line}{old_note}")
+        == refusal(1, "standard input:1: {complaint}")
+
+      // Nothing can give such a season days, so a note that names it is always refused.
+      write_file("works.txt", works)
+      expect run_command("expand --seasons works.txt", input: note + old_note) == refusal(
+        1,
+        "standard input:2: \"{name}\" needs --seasons, with its days from 2027-03-22 to 2027-04-04",
+      )
+    }
+  })
+}
