@@ -229,6 +229,26 @@ test "except has to come first, with one space and then a date" {
   }
 }
 
+test "a line with the word except never gives a season days, wherever the word stands" {
+  words = ["road", "works", ":", "2027-05-01", "to", "2027-05-03,", "2027-05-08"]
+  gaps = [each(0..=words.size), each(0..=words.size)]  // It stands in one place, or in two.
+  var line = ""
+  for gap in 0..=words.size {
+    if gaps.has(gap) { line.add(" except") }
+    if words.get(gap) is some(word) {
+      line.add(if word == ":" { ":" } else { " {word}" })
+    }
+  }
+
+  if gaps == [3, 3] {
+    expect parse_season(line) is SeasonLine { name: "road works", is_except: true, .. }
+  } else {
+    expect parse_season(line) fails BadLine { .. }
+  }
+
+  expect problem_in_header(line) != "none"
+}
+
 test "a season's name may be like a note's other words" {
   name = each("z", "z".repeat(30), "school holidays", "workdays", "never", "inside info", "also")
   expect parse_season("{name}: 2027-05-01").name == name
