@@ -59,6 +59,8 @@ None.
   they've all been read, even if no note needs it. Of several such mistakes, the first is named.
 - A season's name runs to the clause's span, its first list or its end. So `Sundays in summer and
   holidays` names the season `summer and holidays`, and `daily in holidays` is refused.
+- A note whose season has a name that isn't allowed, as in `daily in works except`, gets the same
+  message as for any season that has no days.
 - The clauses of one note may name different seasons.
 - In a pair, a range may pass over days of the other side, if the train runs on all of it or on none.
 - Headers for one period and name don't add up, as the lines of a season file do.

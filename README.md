@@ -67,8 +67,9 @@ A season is a named set of days, which a note names if that makes it shorter.
 
 Ranges include both ends. Lines with one name add up, across any number of `--seasons` files, and
 their dates may overlap or be in any order. A name has up to 30 characters: words of a to z, separated
-by single spaces. It can't be just `holidays`, or have the word `in`, `outside`, `from` or `until`. A
-line with a bad name, no date, a damaged date or a backward range is refused.
+by single spaces. It can't be just `holidays`, or have the word `in`, `outside`, `from`, `until` or
+`except`. That goes for headers and notes too, even in old lists. A line with a bad name, no date, a
+damaged date or a backward range is refused.
 
 A line with `except` and one space before its first date takes its days out of that season:
 

@@ -65,7 +65,7 @@ fn with_seasons(note: Str) -> Text {
     season("works", "2025-04-28", "00111100000110"),
     season("back to work", "2025-04-26", "11111"),
     season("works and holidays", "2025-05-05", "11"),
-    season("except", "2025-05-11", "1"),
+    season("exceptional", "2025-05-11", "1"),
   ]
   holidays = Set.of([day("2025-05-01"), day("2025-05-08")])
   days_or_problem(note, Calendar(dates("2025-04-28", "2025-05-11"), holidays, seasons))
@@ -79,13 +79,13 @@ test with_seasons {
   "daily in works until May 2, except May 1, also May 5" => "00101001000000"
   "daily outside back to work from April 29 to May 2"    => "00011000000000"
   "daily in works and holidays"                          => "00000001100000"
-  "daily outside except, except May 1"                   => "11101111111110"
+  "daily outside exceptional, except May 1"              => "11101111111110"
   "weekdays outside works; weekends in works"            => "11000101111010"
   "Mondays in back to work; May 6; Fridays in works"     => "10001000100100"
 }
 
 test "a season that has no day in the period is refused by name" {
-  name = each("summer", "winter", "work", "holidays", "works in except")
+  name = each("summer", "winter", "work", "holidays", "works in exceptional")
   expect with_seasons("daily in {name} until May 2")
     == "\"{name}\" needs --seasons, with its days from 2025-04-28 to 2025-05-11"
 }
@@ -94,7 +94,8 @@ test "a season has to follow a pattern, and only one may" {
   expect with_seasons("May 1 in works") == `"May 1 in works" isn't a date`
   expect with_seasons("daily until May 2 in works") == `"May 2 in works" isn't a date`
   expect with_seasons("never in works") == `"never" isn't a pattern of days`
-  expect with_seasons("daily in works outside except") == `"daily in works" isn't a pattern of days`
+  expect with_seasons("daily in works outside exceptional")
+    == `"daily in works" isn't a pattern of days`
 }
 
 test "a date that occurs twice needs its year" {

@@ -71,8 +71,9 @@ const except_label = "except "
 
 const max_name_size = 30
 
-// In a note, these words show where a season's name begins and ends.
-const reserved_words: [Str; 4] = ["in", "outside", "from", "until"]
+// In a note, the first four show where a season's name begins and ends. "except" in a name would
+// make a new season, where someone meant to take days out of another.
+const reserved_words: [Str; 5] = ["in", "outside", "from", "until", "except"]
 
 fn Field.problem(self, problem: Str) -> BadLine {
   BadLine { message: "column {@column}: {@name} {problem}" }

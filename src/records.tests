@@ -189,7 +189,7 @@ test problem_in_season {
 }
 
 test "a line with except has the name and dates that it would have without" {
-  name = each("works", "except", "except for")
+  name = each("works", "exceptional", "exceptional works")
   list = each("2027-05-01", "2027-03-26 to 2027-03-29, 2027-05-01")
   plain = parse_season("{name}: {list}")
   expect not plain.is_except
@@ -267,7 +267,7 @@ test "a season's name is up to 30 characters of lowercase words" {
 
 test "a season's name can't be mistaken for another part of a note or a list" {
   expect problem_in_season("holidays: 2027-05-01") == `the name "holidays" is kept for the holidays`
-  word = each("in", "outside", "from", "until")
+  word = each("in", "outside", "from", "until", "except")
   for name in ["{word}", "{word} a", "a {word}", "a {word} b"] {
     expect problem_in_season("{name}: 2027-05-01")
       == "the name \"{name}\" can't have the word \"{word}\""
