@@ -1205,3 +1205,52 @@ test "except on the wrong side of the colon is refused, in a season file or an o
     }
   })
 }
+
+test "a train doesn't run on December 25 because a range of holidays was read as one day"
+    with scenarios {
+  with_tool(() => {
+    write_file("holidays.txt", "2027-01-01 New Year\n2026-12-24 to 26\n")
+    for (command, input) in [("expand", workdays_note), ("notes", daily_train)] {
+      expect run_command("{command} --holidays holidays.txt", input: input) == refusal(
+        1,
+        `holidays.txt:2: "to" makes a range, and each holiday needs a line of its own`,
+      )
+    }
+  })
+}
+
+test "what only looks like an empty file, a misplaced except or a range is still read"
+    with scenarios {
+  with_tool(() => {
+    write_file(
+      "holidays.txt",
+      """
+        2026-12-24 today is Christmas Eve
+        2026-12-25 - 1st day of Christmas
+        2026-12-26 next to Christmas Day
+        2027-01-01
+
+        """,
+    )
+    write_file("none.txt", "")
+    write_file("works.txt", "exceptional works: 2026-12-29")
+    write_file(
+      "trains.txt",
+      """
+        T   9520      1 2026-12-21 2027-01-03 11100001111000
+        T   9522      1 2026-12-21 2027-01-03 00000000000000
+
+        """,
+    )
+    write_file("amendments.txt", "# None this week")
+    write_file("blank.txt", "\n")
+    options = "--holidays holidays.txt --holidays none.txt --seasons works.txt"
+    stdout = "{christmas}{workdays_note}  9522 2026-12-21 2027-01-03 never\n"
+    for more in ["", "--seasons none.txt"] {
+      expect run_command("notes {options} {more} trains.txt amendments.txt blank.txt")
+        == CommandResult { stdout }
+    }
+
+    expect run_command("expand {options} none.txt -") == CommandResult {}
+  })
+}
