@@ -106,6 +106,19 @@ test "a holiday's line is read just when no date on it would be lost" (pieces: L
   }
 }
 
+test "a holiday isn't read if it's a range, however the end is written, but a name may have to" {
+  indent = each("", " ")
+  gap = each(" ", "  ", "\t")
+  end = each("26", "26.12.", "December 26", "12-26 Christmas", "2026-12-24", "2026-12-26", "")
+  start = "{indent}2026-12-24{gap}"
+  expect parse_holiday("{start}to{gap}{end}".trim_end()) fails BadLine { message }
+    and message.ends_with("each holiday needs a line of its own")
+
+  for name in ["today", "Otto", "next to", "Toleration Day", "- to"] {
+    expect parse_holiday("{start}{name}{gap}26") == day("2026-12-24")
+  }
+}
+
 test is_blank_or_comment {
   ""                         => true
   " \t"                      => true
