@@ -37,7 +37,7 @@ None.
 - Lines end with LF or CR LF. One that goes on after a CR is refused, even if it's a comment. A list
   that ends between a CR and its LF has no line ending.
 - A holiday's line that has a second YYYY-MM-DD date is refused, even if that's meant as part of its
-  name. Anything else after the date is the name, so `2024-12-24 to 26` is one holiday.
+  name. So is one whose name begins with the word `to`, in lower case, whatever follows it.
 - The first problem stops the run, and no train is printed. `expand` reads every file and checks the
   headers before it looks at any note.
 - Standard input that has no bytes is refused as records however often `-` is named. If it has any, a

@@ -41,7 +41,9 @@ On each day, the highest issue that mentions the day decides. A `C` or `A` recor
 with 1 is refused, but a train record may have only zeros.
 
 A holiday file has a YYYY-MM-DD date on each line, which a name may follow. Repeat `--holidays` to use
-several files, such as one for each calendar year.
+several files, such as one for each calendar year. Each holiday needs a line of its own, so a line is
+refused if it has a second YYYY-MM-DD date, or if the first word after its date is `to`. **Nothing else
+in a name is read as further days,** so `2026-12-24 - 26` is just December 24.
 
 Blank lines and lines that begin with `#` are skipped in every file.
 

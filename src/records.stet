@@ -272,6 +272,10 @@ pub fn parse_holiday(line: [u8]) -> DayNumber {
     }
   }
 
+  if line.words().get(1) is some(word) and word == "to" {
+    fail BadLine { message: "\"to\" makes a range, and each holiday needs a line of its own" }
+  }
+
   date.day_number()
 }
 
