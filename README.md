@@ -133,9 +133,9 @@ clause is either a list of dates, or these parts, of which only the first is req
 | days without the train | `, except December 24, 31, July 1 to August 29` |
 | extra days | `, also May 10` |
 
-A list of dates begins with `also` unless it's the note's first clause, as in `weekdays until June 11,
-except May 12; also July 17`. `expand` reads it without `also` too, as old lists have it, but refuses a
-note that begins with `also`.
+A clause that's just a list of dates begins with `also`, unless it's the note's first, as in
+`weekdays until June 11, except May 12; also July 17`. `expand` reads it without `also` too, as old
+lists have it, but refuses a note that begins with `also`.
 
 Ranges include both ends. A month isn't repeated within a list or a range, unless it starts a range
 that ends in another month. A date that occurs twice in the period is written in full, as in
@@ -212,7 +212,7 @@ is only tested.
 - That `expand` alone turns the output of `notes` into that of `days`, and with any `--holidays` or
   `--seasons` does the same or refuses. That includes which headers are printed, and what they list.
 - That a list that's cut off at any byte gives no train wrong days.
-- That an empty file of records is refused.
+- That a file of records with no bytes is refused.
 - The work around the proved parts: reading every named file, splitting it into lines, skipping
   comments, passing on every record, holiday, season, header and clause in any order of files and lines,
   using each train's own period, and printing the list with each train's own note or days.

@@ -17,7 +17,6 @@ pub const clause_separator = "; "
 pub const list_separator = ", "
 pub const except_label = ", except "
 pub const also_label = ", also "
-pub const also_word = "also "
 pub const from_word = " from "
 pub const to_word = " to "
 pub const until_word = " until "
@@ -184,7 +183,7 @@ fn bounds_text(span: Span, year: Calendar) -> Text {
 // What a clause that only lists dates begins with. Straight after "except May 12; ", its dates
 // would look like more exceptions.
 pub fn list_opening(is_first: Bool) -> Str {
-  if is_first { "" } else { also_word }
+  if is_first { "" } else { "also " }
 }
 
 pub fn Clause.text(self, year: Calendar, is_first: Bool = true) -> Text {
