@@ -1,5 +1,9 @@
 # Reviews
 
+The owner has answered all ten questions below. Numbers 1, 4, 8 and 9 are fixed, and so is the empty
+file in 7, though a cut between two lines still can't be noticed. Numbers 2, 3, 5, 6 and 10 are settled
+as built. README.md has today's rules.
+
 ## 2027-01-07, at a1ecce1: no bug found
 
 What I tried, on the built program, with models written from README.md and NOTES.md:
