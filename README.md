@@ -37,13 +37,20 @@ pipe, as with `| head`, ends it quietly with 141.
 | 17–26, 28–37 | the first and last days of the record's period, which has up to 371 days |
 | 39 on | a 0 or a 1 for each day of that period |
 
-On each day, the highest issue that mentions the day decides. A `C` or `A` record that marks no day
-with 1 is refused, but a train record may have only zeros.
+On each day, the highest issue that mentions the day decides. A train record mentions every day of its
+period, so one that's reissued replaces lower issues. An amendment mentions only the days marked 1, and
+its period needn't be its train's. A `C` or `A` record that marks no day with 1 is refused, but a train
+record may have only zeros.
+
+A train may have train records for several periods, and gets a line for each. Records are refused if two
+such periods overlap without being the same, if an amendment marks a day outside all of them, or if the
+highest issue that mentions a day contradicts itself about it.
 
 A holiday file has a YYYY-MM-DD date on each line, which a name may follow. Repeat `--holidays` to use
 several files, such as one for each calendar year. Each holiday needs a line of its own, so a line is
-refused if it has a second YYYY-MM-DD date, or if the first word after its date is `to`. **Nothing else
-in a name is read as further days,** so `2026-12-24 - 26` is just December 24.
+refused if it has a second YYYY-MM-DD date, even in its name, or if the first word after its date is
+`to`, in lower case. **Nothing else in a name is read as further days,** so `2026-12-24 - 26` is just
+December 24.
 
 Blank lines and lines that begin with `#` are skipped in every file.
 
@@ -127,7 +134,7 @@ clause is either a list of dates, or these parts, of which only the first is req
 
 | Part | Examples |
 |-|-|
-| a pattern | `daily`, `weekdays`, `weekends`, `workdays` (weekdays but not holidays), `holidays`, `Fridays`, `Mon-Wed/Fri`, `Sundays and holidays`, `Mon-Sat but not holidays` |
+| a pattern | `daily`, `weekdays` (Monday to Friday, holidays included), `weekends`, `workdays` (weekdays but not holidays), `holidays`, `Fridays`, `Mon-Wed/Fri`, `Sundays and holidays`, `Mon-Sat but not holidays` |
 | a season, which the pattern then matches only in, or only outside | `in summer`, `outside school breaks` |
 | its span | `until June 30`, `from May 3`, `from May 3 to 28` |
 | days without the train | `, except December 24, 31, July 1 to August 29` |
