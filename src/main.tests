@@ -1254,3 +1254,118 @@ test "what only looks like an empty file, a misplaced except or a range is still
     expect run_command("expand {options} none.txt -") == CommandResult {}
   })
 }
+
+test "issues go by their numbers, and a reissued train record replaces lower ones" with scenarios {
+  with_tool(() => {
+    write_file(
+      "trains.txt",
+      """
+        T 009512 000001 2027-03-01 2027-03-14 11111001111100
+        T    671      1 2027-03-01 2027-03-14 11111111111111
+
+        """,
+    )
+    write_file(
+      "early.txt",
+      """
+        C   9512      9 2027-03-02 2027-03-05 1101
+        C    671      2 2027-03-06 2027-03-06 1
+        C    671      4 2027-03-14 2027-03-14 1
+
+        """,
+    )
+    write_file(
+      "late.txt",
+      """
+        A   9512     10 2027-03-03 2027-03-03 1
+        T    671      3 2027-03-01 2027-03-14 00000110000011
+
+        """,
+    )
+    stdout = """
+         671 2027-03-01 2027-03-14 00000110000010
+        9512 2027-03-01 2027-03-14 10110001111100
+
+      """
+    expect run_command("days late.txt trains.txt early.txt late.txt") == CommandResult { stdout }
+  })
+}
+
+const march_weekdays = "T   9512      1 2027-03-01 2027-03-14 11111001111100\n"
+
+test "an issue that both adds and cancels a day is refused" with scenarios {
+  with_tool(() => {
+    issue = "A   9512      2 2027-03-06 2027-03-07 11\nC   9512      2 2027-03-05 2027-03-06 11\n"
+    expect run_command("days", input: march_weekdays + issue)
+      == refusal(1, "train 9512: records with the same issue number disagree about 2027-03-06")
+  })
+}
+
+test "a train gets a line for each period, and a later issue settles a disputed day"
+    with scenarios {
+  with_tool(() => {
+    input = """
+      T   9512      1 2027-03-08 2027-03-14 1111100
+      C   9512      4 2027-03-13 2027-03-13 1
+      T   9512      1 2027-03-01 2027-03-07 1111100
+      C   9512      2 2027-03-05 2027-03-08 1001
+      A   9512      3 2027-03-13 2027-03-13 1
+      C   9512      3 2027-03-13 2027-03-13 1
+
+      """
+    stdout = "  9512 2027-03-01 2027-03-07 Mon-Thu\n  9512 2027-03-08 2027-03-14 Tue-Fri\n"
+    expect run_command("notes", input: input) == CommandResult { stdout }
+  })
+}
+
+test "a train whose periods overlap is refused" with scenarios {
+  with_tool(() => {
+    input = march_weekdays + "T   9512      2 2027-03-14 2027-03-20 0111110\n"
+    expect run_command("notes", input: input) == refusal(
+      1,
+      "train 9512: the train records for 2027-03-01 to 2027-03-14 and for 2027-03-14 to 2027-03-20 overlap",
+    )
+  })
+}
+
+test "an amendment that marks a day outside its train's periods is refused" with scenarios {
+  with_tool(() => {
+    input = march_weekdays + "A   9512      2 2027-03-14 2027-03-16 101\n"
+    expect run_command("days", input: input)
+      == refusal(1, "train 9512: 2027-03-16 is amended, but no train record covers it")
+  })
+}
+
+test "a note gives the year of just the dates that occur twice" with scenarios {
+  with_tool(() => {
+    input = "T  17904      1 2029-12-09 2030-12-14 01000000000000011{"0".repeat(347)}1010100\n"
+    note = "December 10 2029, December 24, 25; Tue/Thu/Sun from December 8"
+    expect run_command("notes", input: input)
+      == CommandResult { stdout: " 17904 2029-12-09 2030-12-14 {note}\n" }
+  })
+}
+
+test "expand reads a list that was written by hand, on Windows" with scenarios {
+  with_tool(() => {
+    list = """
+        9520 2027-03-01 2027-03-14 Mon-Fri until March 10; Fri-Sun from March 5
+      # By hand
+         671 2027-03-01 2027-03-14 daily, except March 2 to 9, also March 4 2027
+
+      """
+    write_file("list.txt", "\u{feff}" + list.replace("\n", "\r\n"))
+    stdout = """
+        9520 2027-03-01 2027-03-14 11111111110111
+         671 2027-03-01 2027-03-14 10010000011111
+
+      """
+    expect run_command("expand list.txt") == CommandResult { stdout }
+  })
+}
+
+test "no note is printed if a file of amendments is missing" with scenarios {
+  with_tool(() => {
+    expect run_command("notes trains amendments.txt")
+      == refusal(2, "amendments.txt: no such file or folder")
+  })
+}
