@@ -228,8 +228,7 @@ fn with_two_years(scene: fn()) {
   })
 }
 
-test "a train doesn't run at Christmas because expand was given only next year's holidays"
-    with scenarios {
+test "expand refuses a list for Christmas if it's given only next year's holidays" with scenarios {
   with_two_years(() => {
     input = "T   9520      1 2026-12-21 2027-01-03 11100001111000\n"
     notes = run_command("notes --holidays 2026 --holidays 2027", input: input).stdout
@@ -366,8 +365,11 @@ test "a damaged header is refused, even if no note needs it" with scenarios {
 type Offset = Int where 0 <= it < 16
 type Offsets = List<Offset> where it.size <= 5
 type Week = u8 where it < 128
-type Ends = Int where 0 <= it < 4
-data DrawnTrain { ends: Ends, week: Week, on_holidays: Bool?, exception: Offset? }
+
+const drawn_periods: [(Int, Int); 4] = [(0, 13), (0, 15), (3, 13), (4, 10)]
+
+type PeriodChoice = Int where 0 <= it < 4
+data DrawnTrain { period: PeriodChoice, week: Week, on_holidays: Bool?, exception: Offset? }
 type DrawnTrains = List<DrawnTrain> where it.size <= 4
 
 fn date_at(offset: Int) -> Date { Date.from_day_number(day("2026-12-21") + offset) }
@@ -376,10 +378,10 @@ fn holiday_file(offsets: [Offset]) -> Text { offsets.map(offset => "{date_at(off
 
 // Beside the drawn trains, one runs on workdays. Another runs until June 10, which can be cut to 1.
 fn write_timetable(drawn: [DrawnTrain], days_off: [Offset]) {
-  workdays = DrawnTrain { ends: 0, week: 0b001_1111, on_holidays: false, exception: none }
+  workdays = DrawnTrain { period: 0, week: 0b001_1111, on_holidays: false, exception: none }
   var input = "T 999999      1 2027-06-01 2027-06-14 11111111110000\n"
   for number, train in [workdays] + drawn {
-    (first, last) = [(0, 13), (0, 15), (3, 13), (4, 10)][train.ends]
+    (first, last) = drawn_periods[train.period]
     input.add("T {number.zero_pad(6)}      1 {date_at(first)} {date_at(last)} ")
     for at in first..=last {
       var is_running = (train.week >> (at % 7)) % 2 == 1
@@ -722,8 +724,13 @@ test "a note may be a pair, whose clauses each correct their own side" with scen
   })
 }
 
-type Stretch { first: Offset, more: Ends }
+type StretchSize = Int where 1 <= it <= 4
+data Stretch { first: Offset, size: StretchSize }
 type Stretches = List<Stretch> where it.size <= 4
+
+fn Stretch.has(self, offset: Int) -> Bool { @first <= offset < @first + @size }
+
+fn Stretch.range_text(self) -> Text { "{date_at(@first)} to {date_at(@first + @size - 1)}" }
 
 // Each season has these days too, so that notes usually name it.
 const drawn_seasons: [(Str, [Int; 4]); 2] = [
@@ -733,15 +740,14 @@ const drawn_seasons: [(Str, [Int; 4]); 2] = [
 
 fn season_offsets(number: Int, stretches: [Stretch]) -> List<Int> {
   copy drawn_seasons[number].1[..]
-    + stretches.flat_map(stretch => List.filled_by(stretch.more + 1, at => stretch.first + at))
+    + stretches.flat_map(stretch => List.filled_by(stretch.size, at => stretch.first + at))
 }
 
 fn season_file(drawn: [Stretches; 2]) -> Text {
   var file = ""
   for number, stretches in drawn {
-    entries = drawn_seasons[number].1.map(offset => "{date_at(offset)}") + stretches.map(
-      stretch => "{date_at(stretch.first)} to {date_at(stretch.first + stretch.more)}"
-    )
+    entries = drawn_seasons[number].1.map(offset => "{date_at(offset)}")
+      + stretches.map(stretch => stretch.range_text())
     file.add("{drawn_seasons[number].0}: {entries.join(", ")}\n")
   }
 
@@ -769,7 +775,21 @@ fn write_seasonal_timetable(drawn: [DrawnTrain], days_off: [Offset], seasons: [S
   write_file("seasons", season_file(seasons))
 }
 
-const seasonal_notes = "notes --holidays days_off --seasons seasons timetable seasonal"
+// Runs `notes` on the files that `write_seasonal_timetable` wrote.
+fn seasonal_notes(season_options: Str = "--seasons seasons") -> CommandResult {
+  run_command("notes --holidays days_off {season_options} timetable seasonal")
+}
+
+// Shuffles the lines among three season files, and returns the options that name those.
+fn deal_seasons(take lines: List<Text>, edit rng: random.Rng) -> Text {
+  rng.shuffle(edit lines)
+  places = List.filled_by(lines.size, _ => FileNumber(rng.below(3)))
+  deal("split", lines, places).map(name => "--seasons {name}").join(" ")
+}
+
+fn without_headers(list: Str) -> Text {
+  list.lines().filter(line => not line.contains("=")).join("\n") + "\n"
+}
 
 test "a list with seasons expands to its records' days, or is refused for having others" (
   drawn: DrawnTrains,
@@ -782,7 +802,7 @@ test "a list with seasons expands to its records' days, or is refused for having
   with_tool(() => {
     write_seasonal_timetable(drawn, days_off, seasons)
     days = CommandResult { stdout: run_command("days timetable seasonal").stdout }
-    notes = run_command(seasonal_notes).stdout
+    notes = seasonal_notes().stdout
     expect days.stdout.lines().size == drawn.size + 8
     for options in ["", "--seasons seasons", "--holidays days_off --seasons seasons"] {
       expect run_command("expand {options}", input: notes) == days
@@ -821,25 +841,22 @@ test "how a season's days are ordered, repeated or split never changes what's pr
       }
     }
 
-    rng.shuffle(edit lines)
-    places = List.filled_by(lines.size, _ => FileNumber(rng.below(3)))
-    options = deal("split", lines, places).map(name => "--seasons {name}").join(" ")
-    notes = run_command(seasonal_notes)
+    options = deal_seasons(lines, edit rng)
+    notes = seasonal_notes()
     expect notes.exit_code == 0
-    expect run_command(seasonal_notes.replace("--seasons seasons", options)) == notes
+    expect seasonal_notes(options) == notes
 
     // Without their headers, the notes are read with the files.
-    bare = notes.stdout.lines().filter(line => not line.contains("=")).join("\n") + "\n"
-    expect run_command("expand --holidays days_off {options}", input: bare)
+    expect run_command("expand --holidays days_off {options}", input: without_headers(notes.stdout))
       == run_command("days timetable seasonal")
   })
 }
 
 test "a list with seasons that's cut off at any byte gives no train wrong days" with scenarios {
   with_tool(() => {
-    write_seasonal_timetable([], [2], [[], [Stretch { first: 13, more: 2 }]])
+    write_seasonal_timetable([], [2], [[], [Stretch { first: 13, size: 3 }]])
     days = run_command("days timetable seasonal").stdout
-    notes = run_command(seasonal_notes).stdout
+    notes = seasonal_notes().stdout
     expect notes.contains(" in holidays off\n") and notes.contains(" outside a to b\n")
     for size in 0..=notes.size {
       outcome = run_command("expand", input: notes[..size])
@@ -1019,8 +1036,6 @@ test "an except line for a season that was given no days is refused" with scenar
   })
 }
 
-fn Stretch.has(self, offset: Int) -> Bool { @first <= offset <= @first + @more }
-
 // It's after every period, so that a season always has a day left to be written with.
 const far_offset = 400
 
@@ -1038,7 +1053,7 @@ test "a season with days taken out is the same as one that's written with just t
     for number, stretches in seasons {
       name = drawn_seasons[number].0
       for cut in cuts[number] {
-        line = "{name}: except {date_at(cut.first)} to {date_at(cut.first + cut.more)}"
+        line = "{name}: except {cut.range_text()}"
         for _ in 0..rng.between(1, 2) { lines.push(line) }
       }
 
@@ -1048,20 +1063,17 @@ test "a season with days taken out is the same as one that's written with just t
     }
 
     write_file("left", left)
-    rng.shuffle(edit lines)
-    places = List.filled_by(lines.size, _ => FileNumber(rng.below(3)))
-    options = deal("split", lines, places).map(name => "--seasons {name}").join(" ")
-    notes = run_command(seasonal_notes.replace("--seasons seasons", options))
-    expect notes == run_command(seasonal_notes.replace("--seasons seasons", "--seasons left"))
+    options = deal_seasons(lines, edit rng)
+    notes = seasonal_notes(options)
+    expect notes == seasonal_notes("--seasons left")
 
     days = run_command("days timetable seasonal")
     expect run_command("expand", input: notes.stdout) == days
     expect run_command("expand {options}", input: notes.stdout) == days
 
     // A list from before the days were taken out is refused, or read, in the same way too.
-    earlier = run_command(seasonal_notes).stdout
-    bare = earlier.lines().filter(line => not line.contains("=")).join("\n") + "\n"
-    for input in [earlier, bare] {
+    earlier = seasonal_notes().stdout
+    for input in [earlier, without_headers(earlier)] {
       expect run_command("expand --holidays days_off {options}", input: input)
         == run_command("expand --holidays days_off --seasons left", input: input)
     }
@@ -1113,7 +1125,7 @@ test "expand reads a later list of dates with also or without" with scenarios {
 
 const daily_train = "T    671      1 2026-12-21 2027-01-03 11111111111111\n"
 
-test "a train doesn't run at Christmas because its amendments arrived empty" with scenarios {
+test "amendments that arrive empty are refused, from a file or standard input" with scenarios {
   with_tool(() => {
     write_file("trains.txt", daily_train)
     write_file("amendments.txt", "")
@@ -1206,8 +1218,7 @@ test "except on the wrong side of the colon is refused, in a season file or an o
   })
 }
 
-test "a train doesn't run on December 25 because a range of holidays was read as one day"
-    with scenarios {
+test "a range in a holiday file is refused" with scenarios {
   with_tool(() => {
     write_file("holidays.txt", "2027-01-01 New Year\n2026-12-24 to 26\n")
     for (command, input) in [("expand", workdays_note), ("notes", daily_train)] {
