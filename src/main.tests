@@ -2,41 +2,14 @@
 import random
 import time { Date }
 import server/scenarios { CommandResult, run_command, write_file }
-import ./helpers { day }
-
-const trains = """
-  # Three weeks in May
-  T   9512      1 2025-05-05 2025-05-25 111110011111001111100
-
-  T     77      1 2025-05-05 2025-05-25 000001100000110000011
-  """
-const second_issue = "C   9512      2 2025-05-08 2025-05-09 11\n"
-const third_issue = "A   9512      3 2025-05-08 2025-05-08 1\n"
-const holidays = "# Czech Republic\n2025-05-01\n2025-05-08\tDen vítězství\n"
-
-const amended_days = """
-      77 2025-05-05 2025-05-25 000001100000110000011
-    9512 2025-05-05 2025-05-25 111100011111001111100
-
-  """
-
-fn with_tool(scene: fn()) {
-  files = [
-    ("trains", trains),
-    ("second", second_issue),
-    ("third", third_issue),
-    ("holidays", holidays),
-  ]
-  scenarios.run(
-    main,
-    autostart: false,
-    files: files.map(((name, text)) => (name, text.bytes)),
-    scene,
-  )
+import ./commands/timetables {
+  DrawnTrains, Offsets, Stretch, Stretches, date_at, deal_seasons, drawn_seasons, holiday_file,
+  season_file, season_offsets, seasonal_notes, without_headers, write_seasonal_timetable,
+  write_timetable,
 }
-
-fn refusal(exit_code: u8, message: Str) -> CommandResult {
-  CommandResult { exit_code, stderr: "daynotes: {message}\n" }
+import ./commands/tool {
+  FileNumber, amended_days, christmas, daily_train, deal, easter, refusal, second_issue,
+  third_issue, trains, weekdays_note, with_tool, workdays_note,
 }
 
 fn refusal_as_empty(source: Str) -> CommandResult {
@@ -178,21 +151,6 @@ test "a timetable year's holidays can come in a file for each calendar year" wit
   })
 }
 
-type FileNumber = Int where 0 <= it < 3
-
-// Deals the lines among three files that begin with `top`, and returns the files' names.
-fn deal(kind: Str, lines: [Text], places: [FileNumber], top: Str = "") -> List<Text> {
-  List.filled_by(3, file => {
-    var contents = "{top}"
-    for at, line in lines {
-      if places[at] == file { contents.add("{line}\n") }
-    }
-
-    write_file("{kind}{file}", contents)
-    "{kind}{file}"
-  })
-}
-
 test "every line counts, however the input is split among files and whatever their order" (
   holiday_places: [FileNumber; 3],
   record_places: [FileNumber; 4],
@@ -236,13 +194,6 @@ test "expand refuses a list for Christmas if it's given only next year's holiday
       == refusal(1, "standard input:1: 2026-12-24 is a holiday on this line, but not in --holidays")
   })
 }
-
-const christmas =
-  "     = 2026-12-21 2027-01-03 holidays: 2026-12-24, 2026-12-25, 2026-12-26, 2027-01-01\n"
-
-const easter = "     = 2027-03-22 2027-04-04 holidays: 2027-03-26, 2027-03-29\n"
-const workdays_note = "  9520 2026-12-21 2027-01-03 workdays\n"
-const weekdays_note = "  9512 2026-12-21 2027-01-03 weekdays\n"
 
 test "notes prints one header for each period whose notes mention holidays" with scenarios {
   with_two_years(() => {
@@ -358,42 +309,6 @@ test "a damaged header is refused, even if no note needs it" with scenarios {
     expect run_command("expand", input: christmas.replace("01-01", "01-04") + weekdays_note)
       == refusal(1, "standard input:1: 2027-01-04 isn't a day from 2026-12-21 to 2027-01-03")
   })
-}
-
-// Days are counted from Monday 2026-12-21. There are few of them, so that periods often overlap or
-// are the same, and holidays fall on their ends.
-type Offset = Int where 0 <= it < 16
-type Offsets = List<Offset> where it.size <= 5
-type Week = u8 where it < 128
-
-const drawn_periods: [(Int, Int); 4] = [(0, 13), (0, 15), (3, 13), (4, 10)]
-
-type PeriodChoice = Int where 0 <= it < 4
-data DrawnTrain { period: PeriodChoice, week: Week, on_holidays: Bool?, exception: Offset? }
-type DrawnTrains = List<DrawnTrain> where it.size <= 4
-
-fn date_at(offset: Int) -> Date { Date.from_day_number(day("2026-12-21") + offset) }
-
-fn holiday_file(offsets: [Offset]) -> Text { offsets.map(offset => "{date_at(offset)}\n").join("") }
-
-// Beside the drawn trains, one runs on workdays. Another runs until June 10, which can be cut to 1.
-fn write_timetable(drawn: [DrawnTrain], days_off: [Offset]) {
-  workdays = DrawnTrain { period: 0, week: 0b001_1111, on_holidays: false, exception: none }
-  var input = "T 999999      1 2027-06-01 2027-06-14 11111111110000\n"
-  for number, train in [workdays] + drawn {
-    (first, last) = drawn_periods[train.period]
-    input.add("T {number.zero_pad(6)}      1 {date_at(first)} {date_at(last)} ")
-    for at in first..=last {
-      var is_running = (train.week >> (at % 7)) % 2 == 1
-      if days_off.has(at) and train.on_holidays is some(runs) { is_running = runs }
-      input.add(if is_running != (train.exception == at) { "1" } else { "0" })
-    }
-
-    input.add("\n")
-  }
-
-  write_file("timetable", input)
-  write_file("days_off", holiday_file(days_off))
 }
 
 test "a list of notes expands to its records' days, or is refused for having other holidays" (
@@ -722,73 +637,6 @@ test "a note may be a pair, whose clauses each correct their own side" with scen
       """
     expect run_command("notes --seasons works", input: input) == CommandResult { stdout }
   })
-}
-
-type StretchSize = Int where 1 <= it <= 4
-data Stretch { first: Offset, size: StretchSize }
-type Stretches = List<Stretch> where it.size <= 4
-
-fn Stretch.has(self, offset: Int) -> Bool { @first <= offset < @first + @size }
-
-fn Stretch.range_text(self) -> Text { "{date_at(@first)} to {date_at(@first + @size - 1)}" }
-
-// Each season has these days too, so that notes usually name it.
-const drawn_seasons: [(Str, [Int; 4]); 2] = [
-  ("holidays off", [1, 4, 8, 12]),
-  ("a to b", [0, 3, 9, 11]),
-]
-
-fn season_offsets(number: Int, stretches: [Stretch]) -> List<Int> {
-  copy drawn_seasons[number].1[..]
-    + stretches.flat_map(stretch => List.filled_by(stretch.size, at => stretch.first + at))
-}
-
-fn season_file(drawn: [Stretches; 2]) -> Text {
-  var file = ""
-  for number, stretches in drawn {
-    entries = drawn_seasons[number].1.map(offset => "{date_at(offset)}")
-      + stretches.map(stretch => stretch.range_text())
-    file.add("{drawn_seasons[number].0}: {entries.join(", ")}\n")
-  }
-
-  file
-}
-
-// Adds trains that run in each season, outside it, and differently on its two sides.
-fn write_seasonal_timetable(drawn: [DrawnTrain], days_off: [Offset], seasons: [Stretches; 2]) {
-  write_timetable(drawn, days_off)
-  var input = ""
-  for number, stretches in seasons {
-    offsets = season_offsets(number, stretches)
-    for kind, (outside, inside) in [(0, 127), (127, 0), (31, 96)] {
-      input.add("T    1{number}{kind}      1 {date_at(0)} {date_at(15)} ")
-      for at in 0..=15 {
-        week = if offsets.has(at) { inside } else { outside }
-        input.add("{(week >> (at % 7)) % 2}")
-      }
-
-      input.add("\n")
-    }
-  }
-
-  write_file("seasonal", input)
-  write_file("seasons", season_file(seasons))
-}
-
-// Runs `notes` on the files that `write_seasonal_timetable` wrote.
-fn seasonal_notes(season_options: Str = "--seasons seasons") -> CommandResult {
-  run_command("notes --holidays days_off {season_options} timetable seasonal")
-}
-
-// Shuffles the lines among three season files, and returns the options that name those.
-fn deal_seasons(take lines: List<Text>, edit rng: random.Rng) -> Text {
-  rng.shuffle(edit lines)
-  places = List.filled_by(lines.size, _ => FileNumber(rng.below(3)))
-  deal("split", lines, places).map(name => "--seasons {name}").join(" ")
-}
-
-fn without_headers(list: Str) -> Text {
-  list.lines().filter(line => not line.contains("=")).join("\n") + "\n"
 }
 
 test "a list with seasons expands to its records' days, or is refused for having others" (
@@ -1122,8 +970,6 @@ test "expand reads a later list of dates with also or without" with scenarios {
     expect run_command("expand", input: input) == CommandResult { stdout }
   })
 }
-
-const daily_train = "T    671      1 2026-12-21 2027-01-03 11111111111111\n"
 
 test "amendments that arrive empty are refused, from a file or standard input" with scenarios {
   with_tool(() => {
