@@ -9,11 +9,11 @@ import ./tool { FileNumber, deal }
 // are the same, and holidays fall on their ends.
 type Offset = Int where 0 <= it < 16
 pub type Offsets = List<Offset> where it.size <= 5
-pub type Week = u8 where it < 128
+type Week = u8 where it < 128
 
 const drawn_periods: [(Int, Int); 4] = [(0, 13), (0, 15), (3, 13), (4, 10)]
 
-pub type PeriodChoice = Int where 0 <= it < 4
+type PeriodChoice = Int where 0 <= it < 4
 pub data DrawnTrain { period: PeriodChoice, week: Week, on_holidays: Bool?, exception: Offset? }
 pub type DrawnTrains = List<DrawnTrain> where it.size <= 4
 
@@ -43,7 +43,7 @@ pub fn write_timetable(drawn: [DrawnTrain], days_off: [Offset]) {
   write_file("days_off", holiday_file(days_off))
 }
 
-pub type StretchSize = Int where 1 <= it <= 4
+type StretchSize = Int where 1 <= it <= 4
 pub data Stretch { first: Offset, size: StretchSize }
 pub type Stretches = List<Stretch> where it.size <= 4
 

@@ -47,6 +47,10 @@ pub fn refusal(exit_code: u8, message: Str) -> CommandResult {
   CommandResult { exit_code, stderr: "daynotes: {message}\n" }
 }
 
+pub fn refusal_as_empty(source: Str) -> CommandResult {
+  refusal(1, "{source} is empty, so its records may have been lost")
+}
+
 pub type FileNumber = Int where 0 <= it < 3
 
 // Deals the lines among three files that begin with `top`, and returns the files' names.
