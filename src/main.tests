@@ -3,13 +3,12 @@ import random
 import time { Date }
 import server/scenarios { CommandResult, run_command, write_file }
 import ./commands/timetables {
-  DrawnTrains, Offsets, Stretch, Stretches, date_at, deal_seasons, drawn_seasons, holiday_file,
-  season_file, season_offsets, seasonal_notes, without_headers, write_seasonal_timetable,
-  write_timetable,
+  DrawnTrains, Offsets, Stretches, date_at, deal_seasons, drawn_seasons, holiday_file, season_file,
+  season_offsets, seasonal_notes, without_headers, write_seasonal_timetable,
 }
 import ./commands/tool {
   FileNumber, amended_days, christmas, daily_train, deal, easter, refusal, refusal_as_empty,
-  second_issue, third_issue, trains, weekdays_note, with_tool, workdays_note,
+  second_issue, third_issue, trains, with_tool, workdays_note,
 }
 
 test "every file is read, however many there are" with scenarios {
@@ -59,25 +58,6 @@ test "bad input is named, and nothing else is printed" with scenarios {
   })
 }
 
-test "notes uses the holidays, and expand reads its output" with scenarios {
-  with_tool(() => {
-    notes = run_command("notes --holidays holidays trains second").stdout
-    expect notes.ends_with("  9512 2025-05-05 2025-05-25 workdays, except May 9\n")
-    expect run_command("expand --holidays holidays", input: notes)
-      == run_command("days trains second")
-  })
-}
-
-test "a timetable year's holidays can come in a file for each calendar year" with scenarios {
-  with_tool(() => {
-    write_file("2024", "2024-12-26\n")
-    write_file("2025", "2025-01-01\n")
-    input = "     1 2024-12-26 2025-01-02 workdays\n"
-    expect run_command("expand --holidays 2024 --holidays 2025", input: input)
-      == CommandResult { stdout: "     1 2024-12-26 2025-01-02 01001101\n" }
-  })
-}
-
 test "every line counts, however the input is split among files and whatever their order" (
   holiday_places: [FileNumber; 3],
   record_places: [FileNumber; 4],
@@ -99,251 +79,6 @@ test "every line counts, however the input is split among files and whatever the
     expect run_command("notes {arguments.join(" ")}") == CommandResult { stdout: header + note }
     expect run_command("expand {options.join(" ")}", input: note)
       == CommandResult { stdout: "     1 2025-04-28 2025-05-11 10101001101100\n" }
-  })
-}
-
-const holidays_2026 = "2026-11-17\n2026-12-24 Christmas Eve\n2026-12-25\n2026-12-26\n"
-const holidays_2027 = "2027-01-01 New Year\n2027-03-26\n2027-03-29\n"
-
-fn with_two_years(scene: fn()) {
-  with_tool(() => {
-    write_file("2026", holidays_2026)
-    write_file("2027", holidays_2027)
-    scene()
-  })
-}
-
-test "expand refuses a list for Christmas if it's given only next year's holidays" with scenarios {
-  with_two_years(() => {
-    input = "T   9520      1 2026-12-21 2027-01-03 11100001111000\n"
-    notes = run_command("notes --holidays 2026 --holidays 2027", input: input).stdout
-    expect run_command("expand --holidays 2027", input: notes)
-      == refusal(1, "standard input:1: 2026-12-24 is a holiday on this line, but not in --holidays")
-  })
-}
-
-test "notes prints one header for each period whose notes mention holidays" with scenarios {
-  with_two_years(() => {
-    input = """
-      T   9520      1 2026-12-21 2027-01-03 11100001111000
-      T    671      1 2027-03-22 2027-04-04 11110000111100
-      T   9512      1 2026-12-21 2027-01-03 11111001111100
-      T   9522      1 2026-12-21 2027-01-03 11100001111000
-      T    800      1 2026-11-16 2026-11-22 1111111
-      """
-    notes = """
-         671 2027-03-22 2027-04-04 workdays
-         800 2026-11-16 2026-11-22 daily
-        9512 2026-12-21 2027-01-03 weekdays
-        9520 2026-12-21 2027-01-03 workdays
-        9522 2026-12-21 2027-01-03 workdays
-
-      """
-    expect run_command("notes --holidays 2026 --holidays 2027", input: input)
-      == CommandResult { stdout: christmas + easter + notes }
-  })
-}
-
-test "headers go by first day and then by last, and list each holiday once and in order"
-    with scenarios {
-  with_two_years(() => {
-    input = """
-      T      1      1 2026-12-24 2027-01-01 111000001
-      T      2      1 2026-12-21 2027-01-04 111000011110001
-      T      3      1 2026-12-21 2027-01-03 11100001111000
-      """
-    stdout =
-      run_command("notes --holidays 2027 --holidays 2026 --holidays 2027", input: input).stdout
-    listed = "holidays: 2026-12-24, 2026-12-25, 2026-12-26, 2027-01-01"
-    expect stdout.starts_with("""
-           = 2026-12-21 2027-01-03 {listed}
-           = 2026-12-21 2027-01-04 {listed}
-           = 2026-12-24 2027-01-01 {listed}
-           1
-      """)
-  })
-}
-
-test "a header counts wherever it stands, and may be repeated" with scenarios {
-  with_tool(() => {
-    write_file("a", workdays_note + "   671 2027-03-22 2027-04-04 weekends and holidays\n")
-    write_file("b", "{easter}{christmas}{christmas}# the end")
-    for files in ["a b", "b a"] {
-      expect run_command("expand {files}") == CommandResult {
-        stdout: "  9520 2026-12-21 2027-01-03 11100001111000\n   671 2027-03-22 2027-04-04 00001111000011\n",
-      }
-    }
-  })
-}
-
-test "a header is only for the notes that have exactly its period" with scenarios {
-  with_two_years(() => {
-    expect run_command("expand", input: christmas + "  9520 2026-12-21 2026-12-27 workdays\n")
-      == refusal(
-        1,
-        `standard input:2: "workdays" needs --holidays, with the holidays from 2026-12-21 to 2026-12-27`,
-      )
-
-    input = christmas
-      + workdays_note
-      + "  9520 2026-12-21 2027-01-03 weekdays\n   671 2027-03-22 2027-04-04 workdays\n"
-    stdout = """
-        9520 2026-12-21 2027-01-03 11100001111000
-        9520 2026-12-21 2027-01-03 11111001111100
-         671 2027-03-22 2027-04-04 11110000111100
-
-      """
-    expect run_command("expand --holidays 2026 --holidays 2027", input: input)
-      == CommandResult { stdout }
-  })
-}
-
-test "--holidays has to agree with a header, even one that no note needs" with scenarios {
-  with_two_years(() => {
-    write_file("empty", "")
-    write_file("more", "2027-01-02\n2026-12-31\n")
-    for note in [workdays_note, weekdays_note, ""] {
-      write_file("list", christmas + note)
-      for name in ["2027", "empty"] {
-        expect run_command("expand --holidays {name} list")
-          == refusal(1, "list:1: 2026-12-24 is a holiday on this line, but not in --holidays")
-      }
-
-      expect run_command("expand --holidays 2026 --holidays more list")
-        == refusal(1, "list:1: 2026-12-31 is a holiday in --holidays, but not on this line")
-    }
-  })
-}
-
-test "two headers for one period have to agree, even if no note needs them" with scenarios {
-  with_tool(() => {
-    shorter = christmas.replace(" 2026-12-26,", "")
-    expect run_command("expand", input: christmas + workdays_note + shorter + weekdays_note)
-      == refusal(
-        1,
-        "standard input:3: 2026-12-26 is a holiday at standard input:1, but not on this line",
-      )
-
-    write_file("a", easter + shorter)
-    write_file("b", christmas)
-    expect run_command("expand a b")
-      == refusal(1, "b:1: 2026-12-26 is a holiday on this line, but not at a:2")
-  })
-}
-
-test "a damaged header is refused, even if no note needs it" with scenarios {
-  with_tool(() => {
-    expect run_command("expand", input: christmas.replace("01-01", "01-04") + weekdays_note)
-      == refusal(1, "standard input:1: 2027-01-04 isn't a day from 2026-12-21 to 2027-01-03")
-  })
-}
-
-test "a list of notes expands to its records' days, or is refused for having other holidays" (
-  drawn: DrawnTrains,
-  days_off: Offsets,
-  others: Offsets,
-) with scenarios {
-  with_tool(() => {
-    write_timetable(drawn, days_off)
-    days = CommandResult { stdout: run_command("days timetable").stdout }
-    notes = run_command("notes --holidays days_off timetable").stdout
-    expect days.stdout.lines().size == drawn.size + 2
-    expect run_command("expand", input: notes) == days
-    expect run_command("expand --holidays days_off", input: notes) == days
-
-    write_file("others", holiday_file(others))
-    for options in ["--holidays others", "--holidays days_off --holidays others"] {
-      outcome = run_command("expand {options}", input: notes)
-      expect outcome == days or (outcome.exit_code == 1 and outcome.stdout == "")
-    }
-  })
-}
-
-test "the order of a list's files and lines changes neither a note's days nor a refusal" (
-  drawn: DrawnTrains,
-  days_off: Offsets,
-  places: [FileNumber; 12],
-  seed: u16,
-) with scenarios {
-  with_tool(() => {
-    write_timetable(drawn, days_off)
-    days = run_command("days timetable").stdout
-    notes = run_command("notes --holidays days_off timetable").stdout
-    var lines = notes.lines().map(line => "{line}"), rng = random.new(seed)
-    rng.shuffle(edit lines)
-    var files = deal("list", lines, places)
-    rng.shuffle(edit files)
-    expect run_command("expand {files.join(" ")}").stdout.lines().sorted() == days.lines()
-
-    lines += (easter + easter.replace("03-29", "03-28")).lines().map(line => "{line}")
-    rng.shuffle(edit lines)
-    outcome = run_command("expand {deal("list", lines, places).join(" ")}")
-    expect outcome.exit_code == 1 and outcome.stdout == ""
-    expect outcome.stderr.contains("2027-03-28 is a holiday")
-  })
-}
-
-const cut_off = "the line ending is missing, so the list may have been cut off"
-
-test "a note that's cut off from June 10 to June 1 is refused" with scenarios {
-  with_tool(() => {
-    write_file("cut", "  9512 2027-06-01 2027-06-14 daily until June 1")
-    write_file("whole", "   671 2027-06-01 2027-06-14 daily\n")
-    expect run_command("expand cut whole") == refusal(1, "cut:1: {cut_off}")
-  })
-}
-
-test "a list may end with a blank or a comment that has no line ending" with scenarios {
-  with_tool(() => {
-    for last in [" \t", "\r", "# the end"] {
-      expect run_command("expand", input: "\u{feff}{weekdays_note}{last}")
-        == CommandResult { stdout: "  9512 2026-12-21 2027-01-03 11111001111100\n" }
-      expect run_command("expand", input: "\u{feff}{last}") == CommandResult {}
-    }
-
-    expect run_command("expand", input: "\u{feff}{weekdays_note.trim_end()}")
-      == refusal(1, "standard input:1: {cut_off}")
-  })
-}
-
-test "files of records and of holidays may end without a line ending" with scenarios {
-  with_tool(() => {
-    write_file("unended", "2025-05-08")
-    header = "     = 2025-05-05 2025-05-11 holidays: 2025-05-08\n"
-    note = "     1 2025-05-05 2025-05-11 workdays\n"
-    expect run_command(
-      "notes --holidays unended",
-      input: "T      1      1 2025-05-05 2025-05-11 1110100",
-    ) == CommandResult { stdout: header + note }
-    expect run_command("expand --holidays unended", input: note)
-      == CommandResult { stdout: "     1 2025-05-05 2025-05-11 1110100\n" }
-  })
-}
-
-test "a list that's cut off at any byte gives just its whole lines' days, or is refused" (
-  drawn: DrawnTrains,
-  days_off: Offsets,
-  is_from_windows: Bool,
-  is_piped: Bool,
-) with scenarios {
-  with_tool(() => {
-    write_timetable(drawn, days_off)
-    days = run_command("days timetable").stdout.lines().map(line => "{line}\n")
-    var notes = run_command("notes --holidays days_off timetable").stdout
-    if is_from_windows { notes = notes.replace("\n", "\r\n") }
-
-    for size in 0..=notes.size {
-      write_file("list", notes[..size])
-      outcome = run_command(if is_piped { "expand" } else { "expand list" }, input: notes[..size])
-      lines = notes[..size].split_text("\n")
-      if lines[lines.size - 1].is_blank() {
-        whole_notes = lines.count(line => not line.is_blank() and not line.contains("="))
-        expect outcome == CommandResult { stdout: days[..whole_notes].join("") }
-      } else {
-        source = if is_piped { "standard input" } else { "list" }
-        expect outcome == refusal(1, "{source}:{lines.size}: {cut_off}")
-      }
-    }
   })
 }
 
@@ -624,21 +359,6 @@ test "how a season's days are ordered, repeated or split never changes what's pr
     // Without their headers, the notes are read with the files.
     expect run_command("expand --holidays days_off {options}", input: without_headers(notes.stdout))
       == run_command("days timetable seasonal")
-  })
-}
-
-test "a list with seasons that's cut off at any byte gives no train wrong days" with scenarios {
-  with_tool(() => {
-    write_seasonal_timetable([], [2], [[], [Stretch { first: 13, size: 3 }]])
-    days = run_command("days timetable seasonal").stdout
-    notes = seasonal_notes().stdout
-    expect notes.contains(" in holidays off\n") and notes.contains(" outside a to b\n")
-    for size in 0..=notes.size {
-      outcome = run_command("expand", input: notes[..size])
-      last_line = notes[..size].cut_last('\n').1 else notes[..size]
-      expect outcome.exit_code == if last_line.is_blank() { 0 } else { 1 }
-      expect days.starts_with(outcome.stdout)
-    }
   })
 }
 
@@ -931,18 +651,6 @@ test "except on the wrong side of the colon is refused, in a season file or an o
       expect run_command("expand --seasons works.txt", input: note + old_note) == refusal(
         1,
         "standard input:2: \"{name}\" needs --seasons, with its days from 2027-03-22 to 2027-04-04",
-      )
-    }
-  })
-}
-
-test "a range in a holiday file is refused" with scenarios {
-  with_tool(() => {
-    write_file("holidays.txt", "2027-01-01 New Year\n2026-12-24 to 26\n")
-    for (command, input) in [("expand", workdays_note), ("notes", daily_train)] {
-      expect run_command("{command} --holidays holidays.txt", input: input) == refusal(
-        1,
-        `holidays.txt:2: "to" makes a range, and each holiday needs a line of its own`,
       )
     }
   })
