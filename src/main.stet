@@ -6,9 +6,11 @@ import system
 import time { Date, DayNumber }
 import ./amendments { Train, TrainError }
 import ./headers { Disagreement, Supplied }
+import ./holidays { parse_holiday }
+import ./lines { BadLine }
 import ./period { Period }
 import ./reader
-import ./records { BadLine, Header, Record, Topic }
+import ./records { Header, Record, Topic }
 import ./search
 import ./seasons { SeasonLine, Seasons }
 
@@ -78,8 +80,8 @@ fn read_file(path: Path?, may_be_empty: Bool, handle: fn(Line) fails BadLine) {
     if has_ending { bytes = bytes.strip_suffix("\r") else bytes }
     place.line_number += 1
     {
-      records.check_line_ending(bytes)
-      if not records.is_blank_or_comment(bytes) { handle(Line { bytes, has_ending, place }) }
+      lines.check_line_ending(bytes)
+      if not lines.is_blank_or_comment(bytes) { handle(Line { bytes, has_ending, place }) }
     } catch e {
       fail InputError { place, message: e.message }
     }
@@ -106,9 +108,7 @@ fn read_trains(files: [cli.FileOrDash]) -> List<Train> {
 fn read_holidays(files: [cli.File]) -> Set<DayNumber> {
   var holidays = Set<DayNumber>()
   for file in files {
-    read_file(file.path(), may_be_empty: true, line => {
-      holidays.add(records.parse_holiday(line.bytes))
-    })
+    read_file(file.path(), may_be_empty: true, line => { holidays.add(parse_holiday(line.bytes)) })
   }
 
   holidays
@@ -245,9 +245,9 @@ fn run(command: Command) -> Text {
 
   // No line that's refused is passed over.
   claim if succeeds {
-    records.check_line_ending never failed
+    lines.check_line_ending never failed
       and records.parse_record never failed
-      and records.parse_holiday never failed
+      and parse_holiday never failed
       and records.parse_season never failed
       and read_seasons never failed
       and records.parse_listed_note never failed

@@ -11,7 +11,9 @@
 //          = 2025-05-01 2025-05-11 holidays: 2025-05-01, 2025-05-08
 //          = 2025-05-01 2025-05-11 works: 2025-05-03 to 2025-05-06
 import time { Date, DayNumber }
-import ./period { Period, max_days }
+import ./fields { Field, Number }
+import ./lines { BadLine }
+import ./period { Period }
 import ./seasons { DateRange, SeasonLine, days_within }
 
 pub table Kind | letter: u8 {
@@ -19,9 +21,6 @@ pub table Kind | letter: u8 {
   add          | 'A'
   cancel       | 'C'
 }
-
-// A train or issue number, which has six columns.
-pub type Number = Int where 0 <= it <= 999_999
 
 // `marks` has an item for each day of the period, which is true where the day string has a 1. An
 // amendment speaks only of those days, so it needs at least one.
@@ -43,23 +42,16 @@ pub data Header { period: Period, topic: Topic, days: Set<DayNumber> }
 // Headers with one key have to agree.
 pub fn Header.key(self) -> (Period, Topic) { (@period, @topic) }
 
-pub type BadLine { pub message: Text }
-
-// Columns are counted from 1, as they are in README.md and in an editor.
-data Field { name: Str, column: Size, width: Size } where column >= 1
-
-const date_width = "YYYY-MM-DD".size
-
 const kind_field = Field { name: "the kind", column: 1, width: 1 }
-const train_field = Field { name: "the train number", column: 3, width: 6 }
+const train_field = fields.train_at(column: 3)
 const issue_field = Field { name: "the issue number", column: 10, width: 6 }
-const first_field = Field { name: "the first day", column: 17, width: date_width }
-const last_field = Field { name: "the last day", column: 28, width: date_width }
+const first_field = fields.first_day_at(column: 17)
+const last_field = fields.last_day_at(column: 28)
 const day_string_offset = 38
 
-const listed_train_field = Field { ..train_field, column: 1 }
-const listed_first_field = Field { ..first_field, column: 8 }
-const listed_last_field = Field { ..last_field, column: 19 }
+const listed_train_field = fields.train_at(column: 1)
+const listed_first_field = fields.first_day_at(column: 8)
+const listed_last_field = fields.last_day_at(column: 19)
 const note_offset = 29
 
 const header_field = Field { ..listed_train_field, name: "the =" }
@@ -74,35 +66,6 @@ const max_name_size = 30
 // In a note, the first four show where a season's name begins and ends. "except" in a name would
 // make a new season, where someone meant to take days out of another.
 const reserved_words: [Str; 5] = ["in", "outside", "from", "until", "except"]
-
-fn Field.problem(self, problem: Str) -> BadLine {
-  BadLine { message: "column {@column}: {@name} {problem}" }
-}
-
-// Every field is followed by a space, which shows that the line's columns haven't slipped.
-fn Field.read(self, line: [u8]) -> [u8] {
-  end = @column - 1 + @width
-  after = line.get(end) else fail BadLine { message: "the line is cut short" }
-  if after != ' ' {
-    fail BadLine { message: "column {end + 1}: expected a space after {@name}" }
-  }
-
-  line[@column - 1..end]
-}
-
-fn Field.number(self, line: [u8]) -> Number {
-  digits = @read(line).trim().parse_digits(10) else fail @problem("has to be digits")
-  Number(digits)
-}
-
-fn Field.date(self, line: [u8]) -> Date {
-  Date.parse(@read(line)) else fail @problem("has to be a date, as YYYY-MM-DD")
-}
-
-fn read_period(line: [u8], first: Field, last: Field) -> Period {
-  period.between(first.date(line), last.date(line))
-    else fail last.problem("has to end a period of 1 to {max_days} days")
-}
 
 fn read_marks(line: [u8], size: Size) -> List<Bool> {
   digits = line[day_string_offset..].trim_end()
@@ -155,7 +118,7 @@ pub fn parse_record(line: [u8]) -> Record {
     else fail kind_field.problem("has to be T, A or C")
   train = train_field.number(line)
   issue = issue_field.number(line)
-  dates = read_period(line, first_field, last_field)
+  dates = fields.read_period(line, first_field, last_field)
   marks = read_marks(line, dates.size())
   if kind != :train and not marks.has(true) {
     fail BadLine { message: "the day string has no 1, and 1 marks the days to cancel or add" }
@@ -166,7 +129,7 @@ pub fn parse_record(line: [u8]) -> Record {
 
 pub fn parse_listed_note(line: [u8]) -> ListedNote {
   train = listed_train_field.number(line)
-  dates = read_period(line, listed_first_field, listed_last_field)
+  dates = fields.read_period(line, listed_first_field, listed_last_field)
   note = line[note_offset..].trim().utf8() else fail BadLine { message: "the note isn't UTF-8" }
   ListedNote { train, period: dates, note }
 }
@@ -240,7 +203,7 @@ fn parse_listed_holidays(list: Str, dates: Period) -> Set<DayNumber> {
 
 pub fn parse_header(line: [u8]) -> Header {
   _ = header_field.read(line)
-  dates = read_period(line, listed_first_field, listed_last_field)
+  dates = fields.read_period(line, listed_first_field, listed_last_field)
   rest = line[note_offset..].trim()
   if rest.strip_prefix(holidays_label) is some(list) {
     days = parse_listed_holidays(list.trim().utf8_lossy(), dates)
@@ -259,35 +222,6 @@ pub fn parse_header(line: [u8]) -> Header {
 
   Header { period: dates, topic: :season(season.name), days: days_within(season.ranges, dates) }
 }
-
-// The date may be followed by the holiday's name, in any encoding.
-pub fn parse_holiday(line: [u8]) -> DayNumber {
-  date = Date.parse(line.words().first() else "")
-    else fail BadLine { message: "a holiday has to begin with a date, as YYYY-MM-DD" }
-
-  // A range of dates, or two lines that ran together, would pass for one holiday and its name.
-  for end in date_width..=line.size {
-    if Date.parse(line[end - date_width..end]) is some(other) and other != date {
-      fail BadLine { message: "{other} is a second date, and each holiday needs a line of its own" }
-    }
-  }
-
-  if line.words().get(1) is some(word) and word == "to" {
-    fail BadLine { message: "\"to\" makes a range, and each holiday needs a line of its own" }
-  }
-
-  date.day_number()
-}
-
-// Lines that end with CR alone arrive as one, and a comment or a holiday's name would hide the
-// rest.
-pub fn check_line_ending(line: [u8]) {
-  if line.trim_end().has('\r') {
-    fail BadLine { message: "a line has to end with LF or CR LF, and not with CR alone" }
-  }
-}
-
-pub fn is_blank_or_comment(line: [u8]) -> Bool { line.trim().is_empty() or line.starts_with("#") }
 
 pub fn day_string(runs: [Bool]) -> Text {
   runs.map(is_running => if is_running { "1" } else { "0" }).join("")
