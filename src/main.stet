@@ -12,6 +12,7 @@ import ./period { Period }
 import ./reader
 import ./records { Header, Record, Topic }
 import ./search
+import ./season_lines
 import ./seasons { SeasonLine, Seasons }
 
 // Applies amendments to train records, and describes each train's running days in a short note.
@@ -120,7 +121,7 @@ fn read_seasons(files: [cli.File]) -> Seasons {
   var lines = List<SeasonLine>(), places = List<Place>()
   for file in files {
     read_file(file.path(), may_be_empty: true, line => {
-      lines.push(records.parse_season(line.bytes))
+      lines.push(season_lines.parse_season(line.bytes))
       places.push(line.place)
     })
   }
@@ -248,7 +249,7 @@ fn run(command: Command) -> Text {
     lines.check_line_ending never failed
       and records.parse_record never failed
       and parse_holiday never failed
-      and records.parse_season never failed
+      and season_lines.parse_season never failed
       and read_seasons never failed
       and records.parse_listed_note never failed
       and records.parse_header never failed

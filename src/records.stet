@@ -14,7 +14,8 @@ import time { Date, DayNumber }
 import ./fields { Field, Number }
 import ./lines { BadLine }
 import ./period { Period }
-import ./seasons { DateRange, SeasonLine, days_within }
+import ./season_lines { date_separator, parse_date, parse_season, range_text }
+import ./seasons { DateRange, days_within }
 
 pub table Kind | letter: u8 {
   train        | 'T'
@@ -57,15 +58,6 @@ const note_offset = 29
 const header_field = Field { ..listed_train_field, name: "the =" }
 const header_mark = "     ="
 const holidays_label = "holidays:"
-const date_separator = ", "
-const range_separator = " to "
-const except_label = "except "
-
-const max_name_size = 30
-
-// In a note, the first four show where a season's name begins and ends. "except" in a name would
-// make a new season, where someone meant to take days out of another.
-const reserved_words: [Str; 5] = ["in", "outside", "from", "until", "except"]
 
 fn read_marks(line: [u8], size: Size) -> List<Bool> {
   digits = line[day_string_offset..].trim_end()
@@ -134,52 +126,6 @@ pub fn parse_listed_note(line: [u8]) -> ListedNote {
   ListedNote { train, period: dates, note }
 }
 
-fn parse_date(text: Str) -> DayNumber {
-  date = Date.parse(text)
-    else fail BadLine { message: "\"{text}\" has to be a date, as YYYY-MM-DD" }
-  date.day_number()
-}
-
-fn parse_range(text: Str) -> DateRange {
-  (opening, closing) = text.cut_text(range_separator)
-  first = parse_date(opening)
-  last = parse_date(closing else opening)
-  if last < first { fail BadLine { message: "\"{text}\" ends before it starts" } }
-  DateRange { first, last }
-}
-
-fn problem_with_name(name: Str) -> Text? {
-  words = name.split_text(" ")
-  if words.any(word => word.is_empty() or word.bytes.any(letter => letter is not 'a'..='z')) {
-    return "has to be words of a to z, separated by single spaces"
-  }
-
-  if name.size > max_name_size { return "has more than {max_name_size} characters" }
-  if name == "holidays" { return "is kept for the holidays" }
-  "can't have the word \"{try words.first_where(word => reserved_words.has(word))}\""
-}
-
-// Reads "school breaks: 2027-01-29, 2027-02-15 to 2027-02-21", or "works: except 2027-05-01".
-pub fn parse_season(line: [u8]) -> SeasonLine {
-  text = line.trim().utf8_lossy()
-  (name, some(list)) = text.cut(':')
-    else fail BadLine { message: "expected a name, a colon and then dates" }
-  if problem_with_name(name) is some(problem) {
-    fail BadLine { message: "the name \"{name}\" {problem}" }
-  }
-
-  if list.is_empty() {
-    fail BadLine { message: "the line lists no days for \"{name}\"" }
-  }
-
-  excepted = list.trim().strip_prefix(except_label)
-  SeasonLine {
-    name,
-    is_except: excepted is not none,
-    ranges: (excepted else list.trim()).split_text(date_separator).map(entry => parse_range(entry)),
-  }
-}
-
 pub fn is_header(line: [u8]) -> Bool { line.starts_with(header_mark) }
 
 fn check_within(dates: Period, day: DayNumber) {
@@ -236,12 +182,6 @@ fn output_line(label: Str, dates: Period, rest: Str) -> Text {
 // A line of output, which ends with a train's day string or its note.
 pub fn listing_line(train: Int, dates: Period, days: Str) -> Text {
   output_line("{train}", dates, days)
-}
-
-fn range_text(range: DateRange) -> Text {
-  first = Date.from_day_number(range.first)
-  if range.first == range.last { return "{first}" }
-  "{first}{range_separator}{Date.from_day_number(range.last)}"
 }
 
 // Lists those of the days that are in the period. Only a season's form ranges.

@@ -1,5 +1,6 @@
 import ./helpers { dates, day }
-import ./records { day_string, parse_season }
+import ./records { day_string }
+import ./season_lines { parse_season }
 
 // The days of "works" from May 1 to 10.
 fn works_in_may(file: Str) -> Text {
