@@ -1,6 +1,7 @@
 import random
 import ./helpers { dates, day, marks }
-import ./records { Kind, day_string }
+import ./listing { day_string }
+import ./records { Kind }
 
 // A record for train 1, whose period starts on this day of May 2025.
 fn may_record(kind: Kind, issue: Int, first_of_may: Int, digits: Str) -> Record {

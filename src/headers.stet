@@ -1,9 +1,95 @@
-// Settles which holidays and seasons the notes of each period are read with.
-import time { DayNumber }
+// In a list of notes, a header gives the holidays or a season of the notes that have its period:
+//
+//          = 2025-05-01 2025-05-11 holidays: 2025-05-01, 2025-05-08
+//          = 2025-05-01 2025-05-11 works: 2025-05-03 to 2025-05-06
+//
+// This module reads and writes them, and settles which days each period's notes are read with.
+import time { Date, DayNumber }
 import ./calendar { Calendar, Season }
+import ./fields { Field }
+import ./lines { BadLine }
+import ./listing
 import ./period { Period }
-import ./records { Header, Topic }
-import ./seasons { Seasons }
+import ./season_lines { date_separator, parse_date, parse_season, range_text }
+import ./seasons { DateRange, Seasons, days_within }
+
+// What a header lists the days of.
+pub type Topic = holidays | season(Text)
+
+// Holidays come first, and then seasons by name.
+pub fn Topic.sort_key(self) -> Text {
+  if self is :season(name) { name } else { "" }
+}
+
+pub data Header { period: Period, topic: Topic, days: Set<DayNumber> }
+
+// Headers with one key have to agree.
+pub fn Header.key(self) -> (Period, Topic) { (@period, @topic) }
+
+const header_field = Field { ..listing.label_field, name: "the =" }
+const header_mark = "     ="
+const holidays_label = "holidays:"
+
+pub fn is_header(line: [u8]) -> Bool { line.starts_with(header_mark) }
+
+fn check_within(dates: Period, day: DayNumber) {
+  if not dates.has(day) {
+    fail BadLine { message: "{Date.from_day_number(day)} isn't a day from {dates}" }
+  }
+}
+
+fn parse_listed_holidays(list: Str, dates: Period) -> Set<DayNumber> {
+  if list.is_empty() { fail BadLine { message: "the line lists no holidays" } }
+
+  var holidays = Set<DayNumber>()
+  for text in list.split_text(date_separator) {
+    day = parse_date(text)
+    check_within(dates, day)
+    holidays.add(day)
+  }
+
+  holidays
+}
+
+pub fn parse_header(line: [u8]) -> Header {
+  _ = header_field.read(line)
+  (dates, rest) = listing.read_period_and_rest(line)
+  if rest.strip_prefix(holidays_label) is some(list) {
+    days = parse_listed_holidays(list.trim().utf8_lossy(), dates)
+    return Header { period: dates, topic: :holidays, days }
+  }
+
+  season = parse_season(rest)
+  if season.is_except {
+    fail BadLine { message: "a header lists a season's days, and can't have \"except\"" }
+  }
+
+  for range in season.ranges {
+    check_within(dates, range.first)
+    check_within(dates, range.last)
+  }
+
+  Header { period: dates, topic: :season(season.name), days: days_within(season.ranges, dates) }
+}
+
+// Lists those of the days that are in the period. Only a season's form ranges.
+pub fn header_line(header: Header) -> Text {
+  var ranges = List<DateRange>()
+  for day in header.period.first..=header.period.last {
+    if not header.days.has(day) { continue }
+    var first = day
+    if header.topic is :season(_) and ranges.last() is some(before) and before.last == day - 1 {
+      first = before.first
+      _ = ranges.pop()
+    }
+
+    ranges.push(DateRange { first, last: day })
+  }
+
+  label = if header.topic is :season(name) { "{name}:" } else { "{holidays_label}" }
+  list = ranges.map(range => range_text(range)).join(date_separator)
+  listing.labeled_line(header_mark, header.period, "{label} {list}")
+}
 
 // What the command line gives. `holidays` is none without --holidays. An empty file is different:
 // it says that there are none.

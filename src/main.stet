@@ -5,12 +5,13 @@ import parallel
 import system
 import time { Date, DayNumber }
 import ./amendments { Train, TrainError }
-import ./headers { Disagreement, Supplied }
+import ./headers { Disagreement, Header, Supplied, Topic }
 import ./holidays { parse_holiday }
 import ./lines { BadLine }
+import ./listing
 import ./period { Period }
 import ./reader
-import ./records { Header, Record, Topic }
+import ./records { Record }
 import ./search
 import ./season_lines
 import ./seasons { SeasonLine, Seasons }
@@ -174,8 +175,8 @@ fn expand_notes(input: ExpandOptions) -> List<Train> {
       fail BadLine { message: "the line ending is missing, so the list may have been cut off" }
     }
 
-    if records.is_header(line.bytes) {
-      all_headers.push(records.parse_header(line.bytes))
+    if headers.is_header(line.bytes) {
+      all_headers.push(headers.parse_header(line.bytes))
       header_places.push(line.place)
     } else {
       notes.push((line.bytes, line.place))
@@ -189,7 +190,7 @@ fn expand_notes(input: ExpandOptions) -> List<Train> {
   var trains = List<Train>()
   for (line, place) in notes {
     {
-      listed = records.parse_listed_note(line)
+      listed = listing.parse_listed_note(line)
       runs = reader.expand(listed.note, settled.calendar(listed.period, reader.topics(listed.note)))
       trains.push(Train { number: listed.train, period: listed.period, runs })
     } catch e {
@@ -202,7 +203,7 @@ fn expand_notes(input: ExpandOptions) -> List<Train> {
 
 fn list_days(trains: [Train]) -> Text {
   trains
-    .map(train => records.listing_line(train.number, train.period, records.day_string(train.runs)))
+    .map(train => listing.train_line(train.number, train.period, listing.day_string(train.runs)))
     .join("")
 }
 
@@ -225,19 +226,19 @@ fn describe_all(trains: [Train], supplied: Supplied) -> List<Text> {
 
 // The headers come first, so that a list that's cut off never has a note without its header.
 fn list_notes(trains: [Train], supplied: Supplied) -> Text {
-  var listing = "", needed = Set<(Period, Topic)>()
+  var note_lines = "", needed = Set<(Period, Topic)>()
   for at, note in describe_all(trains, supplied) {
-    listing.add(records.listing_line(trains[at].number, trains[at].period, note))
+    note_lines.add(listing.train_line(trains[at].number, trains[at].period, note))
     for topic in reader.topics(note) { needed.add((trains[at].period, topic)) }
   }
 
   keys = needed.keys().sorted_by(((dates, topic)) => (dates.first, dates.last, topic.sort_key()))
   header_lines = keys.map(((dates, topic)) => {
     days = supplied.days(dates, topic) else panic("a note only names what was supplied")
-    records.header_line(Header { period: dates, topic, days })
+    headers.header_line(Header { period: dates, topic, days })
   })
 
-  header_lines.join("") + listing
+  header_lines.join("") + note_lines
 }
 
 // Returns the whole output, so that nothing is printed if any of the input is refused.
@@ -251,8 +252,8 @@ fn run(command: Command) -> Text {
       and parse_holiday never failed
       and season_lines.parse_season never failed
       and read_seasons never failed
-      and records.parse_listed_note never failed
-      and records.parse_header never failed
+      and listing.parse_listed_note never failed
+      and headers.parse_header never failed
       and headers.settle never failed
       and expand_notes never failed
       and amendments.apply never failed

@@ -1,6 +1,6 @@
 import ./calendar { Calendar }
 import ./helpers { dates, day }
-import ./records { day_string }
+import ./listing { day_string }
 
 // The days that a pattern matches in two weeks from a Monday. The second Thursday and Sunday are
 // holidays.

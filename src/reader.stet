@@ -2,9 +2,9 @@
 import time { month_names }
 import ./calendar { Calendar }
 import ./clause { Clause, Span }
+import ./headers { Topic }
 import ./lines { BadLine }
 import ./pattern { Pattern, Side, no_days }
-import ./records { Topic }
 
 fn problem(text: Str, complaint: Str) -> BadLine { BadLine { message: "\"{text}\" {complaint}" } }
 

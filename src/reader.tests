@@ -1,5 +1,5 @@
 import ./helpers { dates, day, season }
-import ./records { day_string }
+import ./listing { day_string }
 
 fn days_or_problem(note: Str, year: Calendar) -> Text {
   day_string(expand(note, year) catch e { return e.message })

@@ -1,5 +1,5 @@
+import ./headers { problem_in_header }
 import ./helpers { day }
-import ./records { problem_in_header }
 
 test "a season's line has a name, and dates or ranges" {
   expect parse_season("back to work: 2027-02-15 to 2027-02-21, 2027-01-29") == SeasonLine {

@@ -1,5 +1,5 @@
 import ./helpers { dates, day }
-import ./records { day_string }
+import ./listing { day_string }
 import ./season_lines { parse_season }
 
 // The days of "works" from May 1 to 10.
