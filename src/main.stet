@@ -1,18 +1,16 @@
 // The command line. This is the only module that reads or prints anything.
 import cli
 import io
-import parallel
 import system
 import time { Date, DayNumber }
 import ./amendments { Train, TrainError }
-import ./headers { Disagreement, Header, Supplied, Topic }
+import ./headers { Disagreement, Header, Supplied }
 import ./holidays { parse_holiday }
 import ./lines { BadLine }
 import ./listing
-import ./period { Period }
+import ./output
 import ./reader
 import ./records { Record }
-import ./search
 import ./season_lines
 import ./seasons { SeasonLine, Seasons }
 
@@ -201,46 +199,6 @@ fn expand_notes(input: ExpandOptions) -> List<Train> {
   trains
 }
 
-fn list_days(trains: [Train]) -> Text {
-  trains
-    .map(train => listing.train_line(train.number, train.period, listing.day_string(train.runs)))
-    .join("")
-}
-
-// Many trains run on the same days, and share one search.
-fn describe_all(trains: [Train], supplied: Supplied) -> List<Text> {
-  // Each train still gets the note that a search of its own would find.
-  claim result.size == trains.size
-  claim every at, train in trains {
-    result[at] == search.describe(supplied.calendar(train.period), train.runs)
-  }
-
-  schedules: List<(Period, List<Bool>)> =
-    Set.of(trains.map(train => (train.period, train.runs))).keys()
-  notes = Map.of_pairs(parallel.map(schedules, schedule => {
-    (schedule, search.describe(supplied.calendar(schedule.0), schedule.1))
-  }))
-
-  trains.map(train => notes.get((train.period, train.runs)) else panic("every train was described"))
-}
-
-// The headers come first, so that a list that's cut off never has a note without its header.
-fn list_notes(trains: [Train], supplied: Supplied) -> Text {
-  var note_lines = "", needed = Set<(Period, Topic)>()
-  for at, note in describe_all(trains, supplied) {
-    note_lines.add(listing.train_line(trains[at].number, trains[at].period, note))
-    for topic in reader.topics(note) { needed.add((trains[at].period, topic)) }
-  }
-
-  keys = needed.keys().sorted_by(((dates, topic)) => (dates.first, dates.last, topic.sort_key()))
-  header_lines = keys.map(((dates, topic)) => {
-    days = supplied.days(dates, topic) else panic("a note only names what was supplied")
-    headers.header_line(Header { period: dates, topic, days })
-  })
-
-  header_lines.join("") + note_lines
-}
-
 // Returns the whole output, so that nothing is printed if any of the input is refused.
 fn run(command: Command) -> Text {
   claim never uses Stdout
@@ -266,9 +224,9 @@ fn run(command: Command) -> Text {
 
   match command {
     :notes(input) =>
-      list_notes(read_trains(input.files), read_supplied(input.holidays, input.seasons))
-    :days(input) => list_days(read_trains(input.files))
-    :expand(input) => list_days(expand_notes(input))
+      output.list_notes(read_trains(input.files), read_supplied(input.holidays, input.seasons))
+    :days(input) => output.list_days(read_trains(input.files))
+    :expand(input) => output.list_days(expand_notes(input))
   }
 }
 
@@ -277,8 +235,8 @@ fn report(exit_code: u8, message: Str) -> u8 {
 }
 
 // Returns the exit code.
-fn print(output: Str) -> u8 {
-  io.with_stdout(add => add(output)) catch e { return report(3, "the output is incomplete: {e}") }
+fn print(text: Str) -> u8 {
+  io.with_stdout(add => add(text)) catch e { return report(3, "the output is incomplete: {e}") }
 
   0
 }
@@ -299,7 +257,7 @@ fn main() -> u8 {
     return print(e.help.map(line => "{line}\n").join(""))
   }
 
-  output = run(command) catch e {
+  text = run(command) catch e {
     return match e {
       InputError(bad) => report(1, "{bad.place}: {bad.message}")
       EmptyFile(empty) => report(1, "{empty.source} is empty, so its records may have been lost")
@@ -308,5 +266,5 @@ fn main() -> u8 {
     }
   }
 
-  print(output)
+  print(text)
 }
