@@ -12,3 +12,9 @@ pub fn check_line_ending(line: [u8]) {
 }
 
 pub fn is_blank_or_comment(line: [u8]) -> Bool { line.trim().is_empty() or line.starts_with("#") }
+
+pub data Place { source: Text, line_number: Int }
+
+pub Place is Shown {
+  fn text(self) -> Text { "{@source}:{@line_number}" }
+}

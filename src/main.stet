@@ -1,18 +1,18 @@
-// The command line. This is the only module that reads or prints anything.
+// The command line and its three commands. No other module prints anything.
 import cli
 import io
 import system
-import time { Date, DayNumber }
+import time { Date }
 import ./amendments { Train, TrainError }
-import ./headers { Disagreement, Header, Supplied }
-import ./holidays { parse_holiday }
-import ./lines { BadLine }
+import ./headers { Disagreement, Header }
+import ./holidays
+import ./input { EmptyFile, InputError }
+import ./lines { Place }
 import ./listing
 import ./output
 import ./reader
-import ./records { Record }
+import ./records
 import ./season_lines
-import ./seasons { SeasonLine, Seasons }
 
 // Applies amendments to train records, and describes each train's running days in a short note.
 type Command =
@@ -50,95 +50,6 @@ ExpandOptions is cli.Cli {
 
 RecordFiles is cli.Cli { files as "FILE" }
 
-data Place { source: Text, line_number: Int }
-
-Place is Shown {
-  fn text(self) -> Text { "{@source}:{@line_number}" }
-}
-
-// A BadLine, with the place where it was found.
-data InputError { place: Place, message: Text }
-
-// A file of records that has no bytes at all, as a failed transfer leaves it.
-data EmptyFile { source: Text }
-
-// Only the last line of a file can be without its ending.
-data Line { bytes: [u8], has_ending: Bool, place: read Place }
-
-const byte_order_mark = "\u{feff}"
-
-// Passes on each line that isn't blank or a comment. `each_line` wouldn't say whether it was ended.
-fn read_file(path: Path?, may_be_empty: Bool, handle: fn(Line) fails BadLine) {
-  source = if path is some(named) { "{named}" } else { "standard input" }
-  var input = io.reader_or_stdin(path), place = Place { source, line_number: 0 }
-  loop {
-    start = input.position()
-    raw = input.read_until('\n') else break
-    has_ending = input.position() > start + raw.size
-    var bytes = raw[..]
-    if start == 0 { bytes = bytes.strip_prefix(byte_order_mark) else bytes }
-    if has_ending { bytes = bytes.strip_suffix("\r") else bytes }
-    place.line_number += 1
-    {
-      lines.check_line_ending(bytes)
-      if not lines.is_blank_or_comment(bytes) { handle(Line { bytes, has_ending, place }) }
-    } catch e {
-      fail InputError { place, message: e.message }
-    }
-  }
-
-  if place.line_number == 0 and not may_be_empty { fail EmptyFile { source } }
-}
-
-fn read_files(files: [cli.FileOrDash], may_be_empty: Bool, handle: fn(Line) fails BadLine) {
-  if files.is_empty() { read_file(none, may_be_empty, handle) }
-  first_dash = files.find_where(file => file.path() is none)
-  for at, file in files {
-    is_used_up = file.path() is none and first_dash != at  // The first "-" read standard input.
-    read_file(file.path(), may_be_empty or is_used_up, handle)
-  }
-}
-
-fn read_trains(files: [cli.FileOrDash]) -> List<Train> {
-  var input = List<Record>()
-  read_files(files, may_be_empty: false, line => input.push(records.parse_record(line.bytes)))
-  amendments.apply(input)
-}
-
-fn read_holidays(files: [cli.File]) -> Set<DayNumber> {
-  var holidays = Set<DayNumber>()
-  for file in files {
-    read_file(file.path(), may_be_empty: true, line => { holidays.add(parse_holiday(line.bytes)) })
-  }
-
-  holidays
-}
-
-fn read_seasons(files: [cli.File]) -> Seasons {
-  claim if succeeds { seasons.combine never failed }
-
-  var lines = List<SeasonLine>(), places = List<Place>()
-  for file in files {
-    read_file(file.path(), may_be_empty: true, line => {
-      lines.push(season_lines.parse_season(line.bytes))
-      places.push(line.place)
-    })
-  }
-
-  seasons.combine(lines) catch unknown {
-    name = lines[unknown.at].name
-    message = "no line gives \"{name}\" any days, so none can be taken out"
-    fail InputError { place: places[unknown.at], message }
-  }
-}
-
-fn read_supplied(holidays: [cli.File], seasons: [cli.File]) -> Supplied {
-  Supplied {
-    holidays: if holidays.is_empty() { none } else { some(read_holidays(holidays)) },
-    seasons: read_seasons(seasons),
-  }
-}
-
 fn explain(conflict: Disagreement, all_headers: [Header], places: [Place]) -> InputError {
   date = Date.from_day_number(conflict.day)
   header = all_headers[conflict.at]
@@ -157,36 +68,20 @@ fn explain(conflict: Disagreement, all_headers: [Header], places: [Place]) -> In
   InputError { place: places[conflict.at], message }
 }
 
-fn expand_notes(input: ExpandOptions) -> List<Train> {
+fn expand_notes(options: ExpandOptions) -> List<Train> {
   claim if succeeds { reader.expand never failed }
 
   // No note is read with a calendar that ignores the headers.
   claim before reader.expand(_, year) { last headers.Settled.calendar returned year }
 
-  supplied = read_supplied(input.holidays, input.seasons)
-
-  // A header may come after its notes, so none of them is expanded until every file has been read.
-  var all_headers = List<Header>(), header_places = List<Place>(), notes = List<(List<u8>, Place)>()
-  read_files(input.files, may_be_empty: true, line => {
-    // What's left of a note that's cut off may be another note.
-    if not line.has_ending {
-      fail BadLine { message: "the line ending is missing, so the list may have been cut off" }
-    }
-
-    if headers.is_header(line.bytes) {
-      all_headers.push(headers.parse_header(line.bytes))
-      header_places.push(line.place)
-    } else {
-      notes.push((line.bytes, line.place))
-    }
-  })
-
-  settled = headers.settle(all_headers, supplied) catch conflict {
-    fail explain(conflict, all_headers, header_places)
+  supplied = input.read_supplied(options.holidays, options.seasons)
+  list = input.read_list(options.files)
+  settled = headers.settle(list.headers, supplied) catch conflict {
+    fail explain(conflict, list.headers, list.header_places)
   }
 
   var trains = List<Train>()
-  for (line, place) in notes {
+  for (line, place) in list.note_lines {
     {
       listed = listing.parse_listed_note(line)
       runs = reader.expand(listed.note, settled.calendar(listed.period, reader.topics(listed.note)))
@@ -207,9 +102,9 @@ fn run(command: Command) -> Text {
   claim if succeeds {
     lines.check_line_ending never failed
       and records.parse_record never failed
-      and parse_holiday never failed
+      and holidays.parse_holiday never failed
       and season_lines.parse_season never failed
-      and read_seasons never failed
+      and input.read_seasons never failed
       and listing.parse_listed_note never failed
       and headers.parse_header never failed
       and headers.settle never failed
@@ -223,10 +118,12 @@ fn run(command: Command) -> Text {
   }
 
   match command {
-    :notes(input) =>
-      output.list_notes(read_trains(input.files), read_supplied(input.holidays, input.seasons))
-    :days(input) => output.list_days(read_trains(input.files))
-    :expand(input) => output.list_days(expand_notes(input))
+    :notes(options) => {
+      trains = input.read_trains(options.files)
+      output.list_notes(trains, input.read_supplied(options.holidays, options.seasons))
+    }
+    :days(options) => output.list_days(input.read_trains(options.files))
+    :expand(options) => output.list_days(expand_notes(options))
   }
 }
 
@@ -259,8 +156,8 @@ fn main() -> u8 {
 
   text = run(command) catch e {
     return match e {
-      InputError(bad) => report(1, "{bad.place}: {bad.message}")
-      EmptyFile(empty) => report(1, "{empty.source} is empty, so its records may have been lost")
+      InputError(bad) => report(1, "{bad}")
+      EmptyFile(empty) => report(1, "{empty}")
       TrainError(conflict) => report(1, "{conflict}")
       io.Error(unreadable) => report(2, unreadable.unquoted())
     }
