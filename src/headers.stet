@@ -7,7 +7,7 @@
 import time { Date, DayNumber }
 import ./calendar { Calendar, Season }
 import ./fields { Field }
-import ./lines { BadLine }
+import ./lines { BadLine, Located, Place }
 import ./listing
 import ./period { Period }
 import ./season_lines { date_separator, parse_date, parse_season, range_text }
@@ -146,9 +146,25 @@ fn days_among(holidays: Set<DayNumber>, dates: Period) -> Set<DayNumber> {
   days
 }
 
-// The header at position `at` differs from the one at `other`, or from what's supplied if that's
-// none.
-pub data Disagreement { at: Size, other: Size?, day: DayNumber }
+// The header differs from the one at `other`, or from what's supplied if that's none.
+pub data Disagreement { header: Located<Header>, other: Place?, day: DayNumber }
+
+pub Disagreement is Shown {
+  fn text(self) -> Text {
+    date = Date.from_day_number(@day)
+    (kind, option) = match @header.item.topic {
+      :holidays => ("a holiday", "--holidays")
+      :season(name) => ("a day of \"{name}\"", "--seasons")
+    }
+
+    elsewhere = if @other is some(place) { "at {place}" } else { "in {option}" }
+    if @header.item.days.has(@day) {
+      "{@header.place}: {date} is {kind} on this line, but not {elsewhere}"
+    } else {
+      "{@header.place}: {date} is {kind} {elsewhere}, but not on this line"
+    }
+  }
+}
 
 pub type Settled { listed: Map<(Period, Topic), Set<DayNumber>>, supplied: Supplied }
 
@@ -230,10 +246,12 @@ spec fn Supplied.first_differs_on(self, header: Header, day: DayNumber) -> Bool 
     and @agrees_before(header, day)
 }
 
-spec fn all_agree(all_headers: [Header], supplied: Supplied) -> Bool {
+spec fn all_agree(all_headers: [Located<Header>], supplied: Supplied) -> Bool {
   every header in all_headers {
-    supplied.allows(header) and every other in all_headers {
-      if other.period == header.period and other.topic == header.topic { agree(header, other.days) }
+    supplied.allows(header.item) and every other in all_headers {
+      if other.item.period == header.item.period and other.item.topic == header.item.topic {
+        agree(header.item, other.item.days)
+      }
     }
   }
 }
@@ -248,28 +266,32 @@ fn first_difference(header: Header, other: Set<DayNumber>) -> DayNumber? {
   none
 }
 
-pub fn settle(all_headers: [Header], take supplied: Supplied) -> Settled {
+pub fn settle(all_headers: [Located<Header>], take supplied: Supplied) -> Settled {
   claim succeeds == all_agree(all_headers, supplied)
 
   // A refusal names two that really differ, and the earliest day on which they do.
   claim if fails Disagreement(conflict) {
-    conflict.at < all_headers.size
-      and if conflict.other is some(other) {
-        other < conflict.at
-          and all_headers[other].period == all_headers[conflict.at].period
-          and all_headers[other].topic == all_headers[conflict.at].topic
-          and first_differ_on(all_headers[conflict.at], all_headers[other].days, conflict.day)
-      } else {
-        supplied.first_differs_on(all_headers[conflict.at], conflict.day)
-      }
+    any at, header in all_headers {
+      header == conflict.header
+        and if conflict.other is some(place) {
+          any other in all_headers[..at] {
+            other.place == place
+              and other.item.period == header.item.period
+              and other.item.topic == header.item.topic
+              and first_differ_on(header.item, other.item.days, conflict.day)
+          }
+        } else {
+          supplied.first_differs_on(header.item, conflict.day)
+        }
+    }
   }
 
   // A period is never read with other days than a header gives it.
   claim if succeeds {
     every header in all_headers {
       every day: DayNumber {
-        if header.period.first <= day <= header.period.last {
-          result.has(header.period, header.topic, day) == header.days.has(day)
+        if header.item.period.first <= day <= header.item.period.last {
+          result.has(header.item.period, header.item.topic, day) == header.item.days.has(day)
         }
       }
     }
@@ -278,7 +300,9 @@ pub fn settle(all_headers: [Header], take supplied: Supplied) -> Settled {
   // One that has no header gets just those that were supplied.
   claim if succeeds {
     every dates: Period, topic: Topic, day: DayNumber {
-      if not any header in all_headers { header.period == dates and header.topic == topic } {
+      if not any header in all_headers {
+        header.item.period == dates and header.item.topic == topic
+      } {
         result.has(dates, topic, day) == supplied.has(topic, day)
       }
     }
@@ -287,24 +311,26 @@ pub fn settle(all_headers: [Header], take supplied: Supplied) -> Settled {
   var by_key = Map<(Period, Topic), Set<DayNumber>>()
   for at, header in all_headers {
     invariant every key, listed in by_key {
-      all_headers.find_where(earlier => earlier.key() == key) is some(first)
+      all_headers.find_where(earlier => earlier.item.key() == key) is some(first)
         and first < at
-        and identical(all_headers[first].days, listed)
+        and identical(all_headers[first].item.days, listed)
     }
 
     invariant every done in all_headers[..at] {
-      supplied.allows(done) and by_key.get(done.key()) is some(listed) and agree(done, listed)
+      supplied.allows(done.item)
+        and by_key.get(done.item.key()) is some(listed)
+        and agree(done.item, listed)
     }
 
-    if supplied.days(header.period, header.topic) is some(given)
-        and first_difference(header, given) is some(day) {
-      fail Disagreement { at, other: none, day }
+    if supplied.days(header.item.period, header.item.topic) is some(given)
+        and first_difference(header.item, given) is some(day) {
+      fail Disagreement { header, other: none, day }
     }
 
-    listed = by_key.get_or_insert(header.key(), header.days)
-    if first_difference(header, listed) is some(day) {
-      other = all_headers.find_where(earlier => earlier.key() == header.key())
-      fail Disagreement { at, other, day }
+    listed = by_key.get_or_insert(header.item.key(), header.item.days)
+    if first_difference(header.item, listed) is some(day) {
+      other = all_headers.first_where(earlier => earlier.item.key() == header.item.key())
+      fail Disagreement { header, other: other?.place, day }
     }
   }
 
@@ -314,15 +340,21 @@ pub fn settle(all_headers: [Header], take supplied: Supplied) -> Settled {
 // Headers give each period the same holidays and seasons, or are refused, in any order and however
 // often each arrives.
 pub proof fn order_and_repeats_change_nothing(
-  a: [Header],
-  b: [Header],
+  a: [Located<Header>],
+  b: [Located<Header>],
   supplied: Supplied,
   dates: Period,
   topic: Topic,
   day: DayNumber,
 ) {
-  require every header in a { b.has(header) }
-  require every header in b { a.has(header) }
+  require every header in a {
+    any other in b { other.item == header.item }
+  }
+
+  require every header in b {
+    any other in a { other.item == header.item }
+  }
+
   require dates.has(day)
   claim if settle(a, supplied) returns x {
     settle(b, supplied) returns y and x.has(dates, topic, day) == y.has(dates, topic, day)

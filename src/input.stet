@@ -5,7 +5,7 @@ import time { DayNumber }
 import ./amendments { Train }
 import ./headers { Header, Supplied }
 import ./holidays { parse_holiday }
-import ./lines { BadLine, Place }
+import ./lines { BadLine, Located, Place }
 import ./records { Record }
 import ./season_lines
 import ./seasons { SeasonLine, Seasons }
@@ -88,19 +88,14 @@ fn read_holidays(files: [cli.File]) -> Set<DayNumber> {
 pub fn read_seasons(files: [cli.File]) -> Seasons {
   claim if succeeds { seasons.combine never failed }
 
-  var lines = List<SeasonLine>(), places = List<Place>()
+  var all_lines = List<Located<SeasonLine>>()
   for file in files {
     _ = read_file(file.path(), line => {
-      lines.push(season_lines.parse_season(line.bytes))
-      places.push(line.place)
+      all_lines.push(Located { item: season_lines.parse_season(line.bytes), place: line.place })
     })
   }
 
-  seasons.combine(lines) catch unknown {
-    name = lines[unknown.at].name
-    message = "no line gives \"{name}\" any days, so none can be taken out"
-    fail InputError { place: places[unknown.at], message }
-  }
+  seasons.combine(all_lines)
 }
 
 pub fn read_supplied(holidays: [cli.File], seasons: [cli.File]) -> Supplied {
@@ -111,11 +106,7 @@ pub fn read_supplied(holidays: [cli.File], seasons: [cli.File]) -> Supplied {
 }
 
 // A header may come after its notes, so their lines are kept until every file has been read.
-pub data NoteList {
-  headers: List<Header> = [],
-  header_places: List<Place> = [],
-  note_lines: List<(List<u8>, Place)> = [],
-}
+pub data NoteList { headers: List<Located<Header>> = [], note_lines: List<Located<List<u8>>> = [] }
 
 pub fn read_list(files: [cli.FileOrDash]) -> NoteList {
   var list = NoteList {}
@@ -127,10 +118,9 @@ pub fn read_list(files: [cli.FileOrDash]) -> NoteList {
       }
 
       if headers.is_header(line.bytes) {
-        list.headers.push(headers.parse_header(line.bytes))
-        list.header_places.push(line.place)
+        list.headers.push(Located { item: headers.parse_header(line.bytes), place: line.place })
       } else {
-        list.note_lines.push((line.bytes, line.place))
+        list.note_lines.push(Located { item: line.bytes, place: line.place })
       }
     })
   }

@@ -18,3 +18,6 @@ pub data Place { source: Text, line_number: Int }
 pub Place is Shown {
   fn text(self) -> Text { "{@source}:{@line_number}" }
 }
+
+// What was read from a line, with its place, so that it can still be named in a later refusal.
+pub data Located<T> { item: T, place: Place }

@@ -2,17 +2,17 @@
 import cli
 import io
 import system
-import time { Date }
 import ./amendments { Train, TrainError }
-import ./headers { Disagreement, Header }
+import ./headers { Disagreement }
 import ./holidays
 import ./input { EmptyFile, InputError }
-import ./lines { Place }
+import ./lines
 import ./listing
 import ./output
 import ./reader
 import ./records
 import ./season_lines
+import ./seasons { UnknownSeason }
 
 // Applies amendments to train records, and describes each train's running days in a short note.
 type Command =
@@ -50,24 +50,6 @@ ExpandOptions is cli.Cli {
 
 RecordFiles is cli.Cli { files as "FILE" }
 
-fn explain(conflict: Disagreement, all_headers: [Header], places: [Place]) -> InputError {
-  date = Date.from_day_number(conflict.day)
-  header = all_headers[conflict.at]
-  (kind, option) = match header.topic {
-    :holidays => ("a holiday", "--holidays")
-    :season(name) => ("a day of \"{name}\"", "--seasons")
-  }
-
-  other = if conflict.other is some(at) { "at {places[at]}" } else { "in {option}" }
-  message = if header.days.has(conflict.day) {
-    "{date} is {kind} on this line, but not {other}"
-  } else {
-    "{date} is {kind} {other}, but not on this line"
-  }
-
-  InputError { place: places[conflict.at], message }
-}
-
 fn expand_notes(options: ExpandOptions) -> List<Train> {
   claim if succeeds { reader.expand never failed }
 
@@ -76,18 +58,15 @@ fn expand_notes(options: ExpandOptions) -> List<Train> {
 
   supplied = input.read_supplied(options.holidays, options.seasons)
   list = input.read_list(options.files)
-  settled = headers.settle(list.headers, supplied) catch conflict {
-    fail explain(conflict, list.headers, list.header_places)
-  }
-
+  settled = headers.settle(list.headers, supplied)
   var trains = List<Train>()
-  for (line, place) in list.note_lines {
+  for line in list.note_lines {
     {
-      listed = listing.parse_listed_note(line)
+      listed = listing.parse_listed_note(line.item)
       runs = reader.expand(listed.note, settled.calendar(listed.period, reader.topics(listed.note)))
       trains.push(Train { number: listed.train, period: listed.period, runs })
     } catch e {
-      fail InputError { place, message: e.message }
+      fail InputError { place: line.place, message: e.message }
     }
   }
 
@@ -158,6 +137,8 @@ fn main() -> u8 {
     return match e {
       InputError(bad) => report(1, "{bad}")
       EmptyFile(empty) => report(1, "{empty}")
+      UnknownSeason(unknown) => report(1, "{unknown}")
+      Disagreement(conflict) => report(1, "{conflict}")
       TrainError(conflict) => report(1, "{conflict}")
       io.Error(unreadable) => report(2, unreadable.unquoted())
     }

@@ -1,6 +1,7 @@
 // The named sets of days that --seasons supplies, such as school breaks.
 import time { DayNumber }
 import ./calendar { Season }
+import ./lines { Located, Place }
 import ./period { Period }
 
 // Both ends are included. Unlike a Period, it may be centuries long.
@@ -66,25 +67,33 @@ fn Seasons.add(edit self, line: SeasonLine) {
   by_name.get_or_insert(line.name, []).extend(line.ranges)
 }
 
-// The line at position `at` takes days out of a season that no line gives any.
-pub data UnknownSeason { at: Size }
+// The line at this place takes days out of a season that no line gives any.
+pub data UnknownSeason { name: Text, place: Place }
 
-spec fn gives_days_to(lines: [SeasonLine], name: Str) -> Bool {
-  any line in lines { not line.is_except and line.name == name }
+pub UnknownSeason is Shown {
+  fn text(self) -> Text {
+    "{@place}: no line gives \"{@name}\" any days, so none can be taken out"
+  }
+}
+
+spec fn gives_days_to(lines: [Located<SeasonLine>], name: Str) -> Bool {
+  any line in lines { not line.item.is_except and line.item.name == name }
 }
 
 // An except line may come before the lines that give its season days.
-pub fn combine(lines: [SeasonLine]) -> Seasons {
+pub fn combine(lines: [Located<SeasonLine>]) -> Seasons {
   // A mistyped name is always noticed, and the refusal names the first.
   claim succeeds == every line in lines {
-    if line.is_except { gives_days_to(lines, line.name) }
+    if line.item.is_except { gives_days_to(lines, line.item.name) }
   }
 
   claim if fails UnknownSeason(unknown) {
-    unknown.at < lines.size
-      and lines[unknown.at].is_except
-      and not gives_days_to(lines, lines[unknown.at].name)
-      and every line in lines[..unknown.at] { gives_days_to(lines, line.name) }
+    not gives_days_to(lines, unknown.name) and any at, line in lines {
+      line.place == unknown.place
+        and line.item.name == unknown.name
+        and line.item.is_except
+        and every earlier in lines[..at] { gives_days_to(lines, earlier.item.name) }
+    }
   }
 
   claim if succeeds {
@@ -95,26 +104,26 @@ pub fn combine(lines: [SeasonLine]) -> Seasons {
   claim if succeeds {
     every name: Text, day: DayNumber {
       result.has(name, day)
-        == ((any line in lines { line.gives(name, day) })
-          and not any line in lines { line.takes_out(name, day) })
+        == ((any line in lines { line.item.gives(name, day) })
+          and not any line in lines { line.item.takes_out(name, day) })
     }
   }
 
   var seasons = Seasons()
   for at, line in lines {
     invariant every name: Text, day: DayNumber {
-      seasons.was_given(name, day) == any done in lines[..at] { done.gives(name, day) }
+      seasons.was_given(name, day) == any done in lines[..at] { done.item.gives(name, day) }
     }
 
     invariant every name: Text, day: DayNumber {
-      seasons.was_taken_out(name, day) == any done in lines[..at] { done.takes_out(name, day) }
+      seasons.was_taken_out(name, day) == any done in lines[..at] { done.item.takes_out(name, day) }
     }
 
-    seasons.add(line)
+    seasons.add(line.item)
   }
 
-  if lines.find_where(line => not seasons.has_name(line.name)) is some(at) {
-    fail UnknownSeason { at }
+  if lines.first_where(line => not seasons.has_name(line.item.name)) is some(line) {
+    fail UnknownSeason { name: line.item.name, place: line.place }
   }
 
   seasons
@@ -166,13 +175,19 @@ pub fn Seasons.all(self, dates: Period) -> List<Season> {
 // No line brings back a day that was called off, and none is lost, by where it stands or by being
 // repeated.
 pub proof fn order_and_repeats_change_nothing(
-  a: [SeasonLine],
-  b: [SeasonLine],
+  a: [Located<SeasonLine>],
+  b: [Located<SeasonLine>],
   name: Text,
   day: DayNumber,
 ) {
-  require every line in a { b.has(line) }
-  require every line in b { a.has(line) }
+  require every line in a {
+    any other in b { other.item == line.item }
+  }
+
+  require every line in b {
+    any other in a { other.item == line.item }
+  }
+
   claim if combine(a) returns x {
     combine(b) returns y and x.has(name, day) == y.has(name, day)
   }

@@ -4,7 +4,8 @@ import ./season_lines { parse_season }
 
 // The days of "works" from May 1 to 10.
 fn works_in_may(file: Str) -> Text {
-  seasons = combine(file.lines().map(line => parse_season(line)))
+  place = Place { source: "seasons", line_number: 1 }
+  seasons = combine(file.lines().map(line => Located { item: parse_season(line), place }))
   may = dates("2027-05-01", "2027-05-10")
   days = seasons.days("works", may) else return "unknown"
   expect days.all(each_day => may.has(each_day))
