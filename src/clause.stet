@@ -1,15 +1,23 @@
 // A note is a list of clauses, and a train runs on each day that one of them covers.
 import ./calendar { Calendar, Day }
-import ./pattern { Pattern, Side, no_days }
+import ./pattern { Pattern, Side }
 
 // Days in a row, as positions in the period. Both ends are included.
 pub data Span { first: Size, last: Size } where first <= last
 
 pub fn Span.has(self, at: Int) -> Bool { @first <= at <= @last }
 
-// "weekdays until June 30, except May 9, also May 10". A clause that only lists dates has the
-// pattern `no_days`, and its dates are in `also`.
-pub data Clause { pattern: Pattern, span: Span, except: List<Span> = [], also: List<Span> = [] }
+// "weekdays until June 30, except May 9, also May 10"
+pub data PatternClause {
+  pattern: Pattern,
+  span: Span,
+  except: List<Span> = [],
+  also: List<Span> = [],
+}
+
+pub type Clause =
+  | pattern(PatternClause)
+  | dates(List<Span>)  // "May 1, 8 to 10"
 
 // The words of a note, apart from its patterns and dates.
 pub const no_running_days = "never"
@@ -25,21 +33,39 @@ pub spec fn lists(spans: [Span], at: Int) -> Bool {
   any span in spans { span.first <= at <= span.last }
 }
 
-// What a clause means. Claims use this, so that a slip in `covers` can't change them too.
-pub spec fn Clause.runs_on(self, year: Calendar, at: Int) -> Bool {
+// What a clause means. Claims use these, so that a slip in `covers` can't change them too.
+pub spec fn PatternClause.runs_on(self, year: Calendar, at: Int) -> Bool {
   is_regular = 0 <= at < year.days.size
     and @span.first <= at <= @span.last
     and @pattern.includes(year.days[at])
   (is_regular and not lists(@except, at)) or lists(@also, at)
 }
 
-pub fn Clause.excepts(self, at: Int) -> Bool { @except.any(span => span.has(at)) }
+pub spec fn Clause.runs_on(self, year: Calendar, at: Int) -> Bool {
+  match self {
+    :pattern(clause) => clause.runs_on(year, at)
+    :dates(spans) => lists(spans, at)
+  }
+}
+
+fn is_among(spans: [Span], at: Int) -> Bool { spans.any(span => span.has(at)) }
+
+pub fn Clause.excepts(self, at: Int) -> Bool {
+  self is :pattern(clause) and is_among(clause.except, at)
+}
 
 pub fn Clause.covers(self, year: Calendar, at: Size) -> Bool {
   claim result == @runs_on(year, at)
 
-  if @also.any(span => span.has(at)) { return true }
-  @span.has(at) and @pattern.matches(year.days[at]) and not @excepts(at)
+  match self {
+    :pattern(clause) => {
+      if is_among(clause.also, at) { return true }
+      clause.span.has(at)
+        and clause.pattern.matches(year.days[at])
+        and not is_among(clause.except, at)
+    }
+    :dates(spans) => is_among(spans, at)
+  }
 }
 
 // A streak is days in a row on which a train always runs, or never does. If a pattern is wrong on
@@ -93,6 +119,13 @@ fn corrections(
   [Span { first: wrong_days[0].first, last: wrong_days[wrong_days.size - 1].last }]
 }
 
+// The dates or the range that a note has to list, to name every day of this streak.
+fn entries_for(streak: Span) -> List<Span> {
+  size = streak.last - streak.first + 1
+  if size > max_single_dates { return [streak] }
+  List.filled_by(size, at => Span { first: streak.first + at, last: streak.first + at })
+}
+
 // Returns the clause with this pattern that covers exactly the running days in the span, or those
 // of them that are within its reach.
 pub fn fit(
@@ -101,7 +134,7 @@ pub fn fit(
   pattern: Pattern,
   span: Span,
   reach: Reach = :whole_span,
-) -> Clause {
+) -> PatternClause {
   require runs.size == year.size(), span.last < runs.size
   claim every at in 0..runs.size {
     if reach == :whole_span or pattern.has_on_its_side(year.days[at]) {
@@ -129,11 +162,28 @@ pub fn fit(
     next = streak.last + 1
   }
 
-  Clause { pattern, span, except, also }
+  PatternClause { pattern, span, except, also }
+}
+
+// Returns the clause that lists exactly the running days in the span.
+pub fn fit_dates(runs: [Bool], span: Span) -> Clause {
+  require span.last < runs.size
+  claim result is :dates(spans) and every at in 0..runs.size {
+    lists(spans, at) == (runs[at] and span.first <= at <= span.last)
+  }
+
+  var spans = List<Span>(), next = span.first
+  while next <= span.last {
+    streak = first_streak(runs, Span { first: next, last: span.last })
+    if runs[next] { spans.append(entries_for(streak)) }
+    next = streak.last + 1
+  }
+
+  :dates(spans)
 }
 
 // Returns one clause of a pair.
-pub fn fit_side(year: Calendar, runs: [Bool], pattern: Pattern) -> Clause {
+pub fn fit_side(year: Calendar, runs: [Bool], pattern: Pattern) -> PatternClause {
   require runs.size == year.size()
 
   fit(year, runs, pattern, Span { first: 0, last: runs.size - 1 }, :own_side)
@@ -186,10 +236,16 @@ pub fn list_opening(is_first: Bool) -> Str {
   if is_first { "" } else { "also " }
 }
 
-pub fn Clause.text(self, year: Calendar, is_first: Bool = true) -> Text {
-  if @pattern == no_days { return "{list_opening(is_first)}{list_text(@also, year)}" }
+pub fn PatternClause.text(self, year: Calendar) -> Text {
   var text = @pattern.text(year) + bounds_text(@span, year)
   if not @except.is_empty() { text.add(except_label + list_text(@except, year)) }
   if not @also.is_empty() { text.add(also_label + list_text(@also, year)) }
   text
+}
+
+pub fn Clause.text(self, year: Calendar, is_first: Bool) -> Text {
+  match self {
+    :pattern(clause) => clause.text(year)
+    :dates(spans) => "{list_opening(is_first)}{list_text(spans, year)}"
+  }
 }

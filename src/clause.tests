@@ -9,8 +9,8 @@ fn fortnight() -> Calendar {
 }
 
 fn fitted(digits: Str, name: Str, first: Size, last: Size) -> Text {
-  fit(fortnight(), marks(digits), pattern.parse(name) else no_days, Span { first, last })
-    .text(fortnight())
+  weekly = pattern.parse(name) else panic("not a pattern")
+  fit(fortnight(), marks(digits), weekly, Span { first, last }).text(fortnight())
 }
 
 test fitted {
@@ -21,8 +21,16 @@ test fitted {
   "11111001111100", "workdays", 0, 13 => "workdays, also May 8"
   "11110000111110", "weekdays", 0, 13 => "weekdays, except May 2, 5, also May 10"
   "11100000011100", "weekdays", 0, 13 => "weekdays, except May 1 to 6"
-  "11100110011100", "", 0, 13         => "April 28 to 30, May 3, 4, 7 to 9"
-  "10111100000000", "", 0, 13         => "April 28, April 30 to May 3"
+}
+
+fn listed(digits: Str, is_first: Bool) -> Text {
+  fit_dates(marks(digits), Span { first: 0, last: 13 }).text(fortnight(), is_first)
+}
+
+test listed {
+  "11100110011100", true  => "April 28 to 30, May 3, 4, 7 to 9"
+  "10111100000000", true  => "April 28, April 30 to May 3"
+  "10111100000000", false => "also April 28, April 30 to May 3"
 }
 
 test "a clause with a season corrects the days on both sides of it" {
@@ -33,7 +41,7 @@ test "a clause with a season corrects the days on both sides of it" {
 }
 
 fn paired(digits: Str, name: Str, relation: Relation) -> Text {
-  weekly = pattern.parse(name) else no_days
+  weekly = pattern.parse(name) else panic("not a pattern")
   fit_side(fortnight(), marks(digits), Pattern { ..weekly, side: Side { relation, season: 0 } })
     .text(fortnight())
 }

@@ -21,9 +21,6 @@ pub data Pattern { weekdays: WeekdaySet, holidays: HolidayRule = :ignored, side:
 
 const every_weekday = 0b111_1111
 
-// The pattern of a clause that only lists dates.
-pub const no_days = Pattern { weekdays: 0 }
-
 const short_names: [Str; 7] = ["Mon", "Tue", "Wed", "Thu", "Fri", "Sat", "Sun"]
 
 table Word | pattern: Pattern {

@@ -1,10 +1,10 @@
 // Reads a note back into running days.
 import time { month_names }
 import ./calendar { Calendar }
-import ./clause { Clause, Span }
+import ./clause { Clause, PatternClause, Span }
 import ./headers { Topic }
 import ./lines { BadLine }
-import ./pattern { Pattern, Side, no_days }
+import ./pattern { Pattern, Side }
 
 fn problem(text: Str, complaint: Str) -> BadLine { BadLine { message: "\"{text}\" {complaint}" } }
 
@@ -101,23 +101,17 @@ fn read_pattern(text: Str, year: Calendar) -> Pattern {
 fn read_clause(text: Str, year: Calendar, is_first: Bool) -> Clause {
   // Old lists have no "also" before a clause's dates.
   dates = text.trim_prefix(clause.list_opening(is_first))
-  if parse_month(dates.cut(' ').0) is not none {
-    return Clause {
-      pattern: no_days,
-      span: Span { first: 0, last: year.size() - 1 },
-      also: read_list(dates, year),
-    }
-  }
+  if parse_month(dates.cut(' ').0) is not none { return :dates(read_list(dates, year)) }
 
   (before_also, also) = text.cut_text(clause.also_label)
   (heading, except) = before_also.cut_text(clause.except_label)
   (name, span) = read_heading(heading, year)
-  Clause {
+  :pattern(PatternClause {
     pattern: read_pattern(name, year),
     span,
     except: read_list(except, year),
     also: read_list(also, year),
-  }
+  })
 }
 
 // Lists what a note depends on beside its period, and so the headers that it calls for.
@@ -140,7 +134,9 @@ spec fn has_train(clauses: [Clause], year: Calendar, at: Int) -> Bool {
 
 spec fn is_contradicted(clauses: [Clause], year: Calendar, at: Int) -> Bool {
   has_train(clauses, year, at) and any part in clauses {
-    clause.lists(part.except, at) and not clause.lists(part.also, at)
+    part is :pattern(regular)
+      and clause.lists(regular.except, at)
+      and not clause.lists(regular.also, at)
   }
 }
 

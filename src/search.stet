@@ -8,8 +8,8 @@
 // A pair, such as "weekdays outside works; weekends in works", is a path of one step. Its clauses
 // don't affect each other, so each is chosen by itself.
 import ./calendar { Calendar }
-import ./clause { Span }
-import ./pattern { Pattern, Relation, Side, all_patterns, no_days }
+import ./clause { Clause, Span }
+import ./pattern { Pattern, Relation, Side, all_patterns }
 import ./reader
 
 data Candidate { pattern: Pattern, name_size: Size }
@@ -21,7 +21,6 @@ fn candidates(has_holidays: Bool) -> List<Candidate> {
 
 const plain_candidates = candidates(false)
 const holiday_candidates = candidates(true)
-const dates_only = Candidate { pattern: no_days, name_size: 0 }
 
 fn weekly_candidates(year: Calendar) -> [Candidate] {
   if year.has_holidays() { holiday_candidates } else { plain_candidates }
@@ -46,7 +45,7 @@ fn candidates_for(year: Calendar) -> List<Candidate> {
   all
 }
 
-// The size of a clause's list of exceptions or extra days, as its days are added in order.
+// The size of one of a clause's lists, as its days are added in order.
 type ListSize {
   label_size: Size,
   size: Int = 0,
@@ -78,22 +77,24 @@ fn ListSize.add(edit self, year: Calendar, at: Size) {
   @last_day = at
 }
 
+fn ListSize.end_streak(edit self) { @days_in_streak = 0 }
+
 // The sizes of both of a clause's lists, as its span grows by a day at a time.
 data ListSizes { except: ListSize, also: ListSize }
 
-fn ListSizes.new(has_heading: Bool) -> ListSizes {
+fn ListSizes.new() -> ListSizes {
   ListSizes {
     except: ListSize { label_size: clause.except_label.size },
-    also: ListSize { label_size: if has_heading { clause.also_label.size } else { 0 } },
+    also: ListSize { label_size: clause.also_label.size },
   }
 }
 
 fn ListSizes.add_day(edit self, year: Calendar, at: Size, is_running: Bool, is_listed: Bool) {
   if is_running {
-    @except.days_in_streak = 0
+    @except.end_streak()
     if is_listed { @also.add(year, at) }
   } else {
-    @also.days_in_streak = 0
+    @also.end_streak()
     if is_listed { @except.add(year, at) }
   }
 }
@@ -114,8 +115,13 @@ fn closing_size(year: Calendar, first: Size, last: Size) -> Int {
   clause.to_word.size + year.spell(last, first).size
 }
 
-// A clause that takes over at the running day `start`.
-data Step { start: Size, pattern: Pattern, span: Span }
+// A clause that takes over at the running day `start`. It only lists dates if it has no pattern.
+data Step { start: Size, pattern: Pattern?, span: Span }
+
+fn Step.fit(self, year: Calendar, runs: [Bool]) -> Clause {
+  weekly = @pattern else return clause.fit_dates(runs, @span)
+  :pattern(clause.fit(year, runs, weekly, @span))
+}
 
 // The shortest ways found so far to describe all the running days before some day: their size, with
 // a separator after each clause, and the last clause of each.
@@ -155,20 +161,33 @@ fn Search.new(year: Calendar, runs: [Bool]) -> Search {
 
 fn Search.is_first_clause(self, start: Size) -> Bool { start == @next_running[0] }
 
+// Offers each clause that only lists dates, from the running day `start` on.
+fn Search.try_dates(edit self, start: Size) {
+  end = @runs.size
+  fixed_size = @prefixes[start].size + clause.clause_separator.size
+  room = @prefixes[end].size - fixed_size
+  var list = ListSize { label_size: clause.list_opening(@is_first_clause(start)).size }
+  for at in start..end {
+    if not @runs[at] {
+      list.end_streak()
+      continue
+    }
+
+    list.add(@year, at)
+    if list.settled_size > room { return }
+    step = Step { start, pattern: none, span: Span { first: start, last: at } }
+    @prefixes[@next_running[at + 1]].offer(fixed_size + list.size, step)
+  }
+}
+
 // Offers each clause that has this pattern, and whose span begins at `first`.
 fn Search.try_spans(edit self, start: Size, first: Size, candidate: Candidate) {
   end = @runs.size
-  has_heading = candidate.pattern != no_days
-  var fixed_size = @prefixes[start].size + clause.clause_separator.size
-  if has_heading {
-    fixed_size += candidate.name_size + opening_size(@year, first)
-  } else {
-    fixed_size += clause.list_opening(@is_first_clause(start)).size
-  }
-
+  heading_size = candidate.name_size + opening_size(@year, first)
+  fixed_size = @prefixes[start].size + clause.clause_separator.size + heading_size
   room = @prefixes[end].size - fixed_size
   if room < 0 { return }
-  var lists = ListSizes(has_heading)
+  var lists = ListSizes()
   for at in first..end {
     is_running = @runs[at]
     is_match = candidate.pattern.matches(@year.days[at])
@@ -176,20 +195,19 @@ fn Search.try_spans(edit self, start: Size, first: Size, candidate: Candidate) {
     if is_match != is_running and lists.settled_size() > room { return }
 
     // "until June 30" is only said if the pattern has the train run on June 30, and it does.
-    can_end = if has_heading { (is_running and is_match) or at == end - 1 } else { is_running }
+    can_end = (is_running and is_match) or at == end - 1
     if not can_end { continue }
     next = @next_running[at + 1]
-    var size = fixed_size + lists.size()
+    size = fixed_size + lists.size()
     if size > @prefixes[next].size { continue }  // Most are too long even without their closing.
-    if has_heading { size += closing_size(@year, first, at) }
     step = Step { start, pattern: candidate.pattern, span: Span { first, last: at } }
-    @prefixes[next].offer(size, step)
+    @prefixes[next].offer(size + closing_size(@year, first, at), step)
   }
 }
 
 // Returns the size of one clause of a pair, or none if it's over the limit.
 fn Search.measure_side(self, candidate: Candidate, limit: Int) -> Int? {
-  var lists = ListSizes(has_heading: true)
+  var lists = ListSizes()
   for at, is_running in @runs {
     if candidate.name_size + lists.settled_size() > limit { return none }
     is_listed = clause.is_corrected(candidate.pattern, :own_side, @year.days[at], is_running)
@@ -230,7 +248,7 @@ fn Search.measure_notes(edit self) {
   first_running = @next_running[0]
   for start in first_running..@runs.size {
     if @prefixes[start].size >= @prefixes[@runs.size].size { continue }
-    @try_spans(start, start, dates_only)
+    @try_dates(start)
     for candidate in patterns {
       if start == first_running { @try_spans(start, 0, candidate) }
       if start > 0 and candidate.pattern.matches(@year.days[start]) {
@@ -256,8 +274,7 @@ fn Search.write_note(self) -> Text {
   for at in reverse 0..endings.size {
     rest = copy endings[at] else continue
     for step in @prefixes[at].last_steps {
-      fitted = clause.fit(@year, @runs, step.pattern, step.span)
-      var ending = fitted.text(@year, is_first: @is_first_clause(step.start))
+      var ending = step.fit(@year, @runs).text(@year, is_first: @is_first_clause(step.start))
       if not rest.is_empty() { ending.add("{clause.clause_separator}{rest}") }
       if endings[step.start] is some(other) and other <= ending { continue }
       endings[step.start] = ending

@@ -86,12 +86,14 @@ fn expect_model_agrees(year: Calendar, runs: [Bool]) {
   expect bounded_model_note(days) == note
 }
 
+const no_service = Pattern { weekdays: 0 }
+
 // Up to three seasons, each with a weekly pattern of its own, and then some days changed.
 fn random_runs(year: Calendar, edit rng: random.Rng, changes: Int) -> List<Bool> {
   var runs = List.filled(year.size(), false)
   for season in 0..rng.between(1, 3) {
     word = rng.choice(["daily", "weekdays", "workdays", "weekends", "Fridays", "", ""]) else ""
-    weekly = pattern.parse(word) else (rng.choice(all_patterns(true)) else no_days)
+    weekly = pattern.parse(word) else (rng.choice(all_patterns(true)) else no_service)
     first = if season == 0 and rng.chance(0.5) { 0 } else { rng.below(runs.size) }
     last = if rng.chance(0.5) { runs.size - 1 } else { rng.between(first, runs.size - 1) }
     for at in first..=last { runs[at] = weekly.matches(year.days[at]) }
@@ -151,10 +153,10 @@ test "the note is the model's, for a year with many seasons, closures and weeks 
   var runs = random_runs(year, edit rng, changes: 0)
   for _ in 0..rng.between(1, 8) {
     weekly = rng.choice([
-      no_days,
+      no_service,
       Pattern { weekdays: 127 },
       Pattern { weekdays: u8(rng.below(128)) },
-    ]) else no_days
+    ]) else no_service
     first = rng.below(runs.size)
     size = rng.between(3, rng.choice([10, 40, 120]) else 3)
     for at in first..min(first + size, runs.size) { runs[at] = weekly.matches(year.days[at]) }
@@ -202,7 +204,11 @@ test "every span of the longest year is measured as it's written" {
   year = Calendar(dates("2023-12-10", "2024-12-14"), Set())
   for first in 0..year.size() {
     for last in first..year.size() {
-      daily = clause.Clause { pattern: Pattern { weekdays: 127 }, span: Span { first, last } }
+      daily = clause.PatternClause {
+        pattern: Pattern { weekdays: 127 },
+        span: Span { first, last },
+      }
+
       expect "daily".size + opening_size(year, first) + closing_size(year, first, last)
         == daily.text(year).size
     }
