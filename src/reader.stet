@@ -4,9 +4,47 @@ import ./calendar { Calendar }
 import ./clause { Clause, PatternClause, Span }
 import ./headers { Topic }
 import ./lines { BadLine }
-import ./pattern { Pattern, Side }
+import ./pattern { Pattern, Relation, Side }
 
 fn problem(text: Str, complaint: Str) -> BadLine { BadLine { message: "\"{text}\" {complaint}" } }
+
+// A clause that's been cut into its parts, none of which has been read yet.
+type WrittenClause = pattern(WrittenParts) | dates(Str)
+
+data WrittenParts {
+  name: Str,
+  season: (Relation, Str)?,
+  bounds: WrittenBounds,
+  except: Str?,
+  also: Str?,
+}
+
+type WrittenBounds = whole_period | from(Str) | until(Str)
+
+// Splits "weekdays until June 30" into the pattern and the days that it applies to.
+fn cut_bounds(heading: Str) -> (Str, WrittenBounds) {
+  if heading.cut_text(clause.from_word) is (before, some(dates)) { return (before, :from(dates)) }
+  if heading.cut_text(clause.until_word) is (before, some(date)) { return (before, :until(date)) }
+  (heading, :whole_period)
+}
+
+fn cut_clause(text: Str, is_first: Bool) -> WrittenClause {
+  // Old lists have no "also" before a clause's dates.
+  dates = text.trim_prefix(clause.list_opening(is_first))
+  if parse_month(dates.cut(' ').0) is not none { return :dates(dates) }
+
+  (before_also, also) = text.cut_text(clause.also_label)
+  (heading, except) = before_also.cut_text(clause.except_label)
+  (before_bounds, bounds) = cut_bounds(heading)
+  (name, season) = pattern.cut_season(before_bounds)
+  :pattern(WrittenParts { name, season, bounds, except, also })
+}
+
+// `topics` and `expand` both begin here, so a note's topics have each season that it's read with.
+fn cut_note(note: Str) -> List<WrittenClause> {
+  texts = note.split_text(clause.clause_separator)
+  List.filled_by(texts.size, at => cut_clause(texts[at], is_first: at == 0))
+}
 
 // A date as it's written, with a year only if it has to match.
 data WrittenDate { month: Int, day: Int, year: Int? }
@@ -70,23 +108,17 @@ fn read_list(text: Str?, year: Calendar) -> List<Span> {
   spans
 }
 
-// Splits "weekdays until June 30" into the pattern's name and the days that it applies to.
-fn read_heading(text: Str, year: Calendar) -> (Str, Span) {
+fn read_bounds(bounds: WrittenBounds, year: Calendar) -> Span {
   end = year.size() - 1
-  if text.cut_text(clause.from_word) is (name, some(dates)) {
-    span = read_span(dates, year)
-    return (
-      name,
-      if dates.contains(clause.to_word) { span } else { Span { first: span.first, last: end } },
-    )
+  match bounds {
+    :whole_period => Span { first: 0, last: end }
+    :until(date) => Span { first: 0, last: read_date(date, year) }
+    :from(dates) if dates.contains(clause.to_word) => read_span(dates, year)
+    :from(date) => Span { first: read_date(date, year), last: end }
   }
-
-  (name, until) = text.cut_text(clause.until_word)
-  (name, Span { first: 0, last: if until is some(date) { read_date(date, year) } else { end } })
 }
 
-fn read_pattern(text: Str, year: Calendar) -> Pattern {
-  (name, ending) = pattern.cut_season(text)
+fn read_pattern(name: Str, ending: (Relation, Str)?, year: Calendar) -> Pattern {
   weekly = pattern.parse(name) else fail problem(name, "isn't a pattern of days")
   if weekly.holidays != :ignored and not year.has_holidays() {
     fail problem(name, "needs --holidays, with the holidays from {year.period}")
@@ -98,31 +130,26 @@ fn read_pattern(text: Str, year: Calendar) -> Pattern {
   Pattern { ..weekly, side: Side { relation, season } }
 }
 
-fn read_clause(text: Str, year: Calendar, is_first: Bool) -> Clause {
-  // Old lists have no "also" before a clause's dates.
-  dates = text.trim_prefix(clause.list_opening(is_first))
-  if parse_month(dates.cut(' ').0) is not none { return :dates(read_list(dates, year)) }
-
-  (before_also, also) = text.cut_text(clause.also_label)
-  (heading, except) = before_also.cut_text(clause.except_label)
-  (name, span) = read_heading(heading, year)
-  :pattern(PatternClause {
-    pattern: read_pattern(name, year),
-    span,
-    except: read_list(except, year),
-    also: read_list(also, year),
-  })
+fn read_clause(written: WrittenClause, year: Calendar) -> Clause {
+  match written {
+    :dates(list) => :dates(read_list(list, year))
+    :pattern(parts) => {
+      span = read_bounds(parts.bounds, year)
+      weekly = read_pattern(parts.name, parts.season, year)
+      except = read_list(parts.except, year)
+      also = read_list(parts.also, year)
+      :pattern(PatternClause { pattern: weekly, span, except, also })
+    }
+  }
 }
 
 // Lists what a note depends on beside its period, and so the headers that it calls for.
 pub fn topics(note: Str) -> List<Topic> {
   var found = List<Topic>()
-  for text in note.split_text(clause.clause_separator) {
-    heading = text.cut_text(clause.list_separator).0
-    (name, ending) =
-      pattern.cut_season(heading.cut_text(clause.from_word).0.cut_text(clause.until_word).0)
-    if pattern.mentions_holidays(name) { found.push_unique(:holidays) }
-    if ending is some((_, season)) { found.push_unique(:season(season)) }
+  for written in cut_note(note) {
+    :pattern(parts) = written else continue
+    if pattern.mentions_holidays(parts.name) { found.push_unique(:holidays) }
+    if parts.season is some((_, name)) { found.push_unique(:season(name)) }
   }
 
   found
@@ -172,6 +199,5 @@ pub fn expand(note: Str, year: Calendar) -> List<Bool> {
   }
 
   if note == clause.no_running_days { return List.filled(year.size(), false) }
-  texts = note.split_text(clause.clause_separator)
-  covered_days(List.filled_by(texts.size, at => read_clause(texts[at], year, at == 0)), year)
+  covered_days(cut_note(note).map(written => read_clause(written, year)), year)
 }
