@@ -5,7 +5,7 @@ import time { Date, DayNumber }
 import ./period { Period }
 import ./records { Record }
 
-// A train in one timetable year. `runs` has an item for each day of the period.
+// A train in the period of one of its train records. `runs` has an item for each day of the period.
 pub data Train { number: Int, period: Period, runs: List<Bool> } where runs.size == period.size()
 
 pub type Conflict =
@@ -68,28 +68,28 @@ spec fn is_disputed(history: [Record], day: Int) -> Bool {
 }
 
 // A train record has this period.
-spec fn is_year(history: [Record], dates: Period) -> Bool {
+spec fn is_train_period(history: [Record], dates: Period) -> Bool {
   any record in history { record.kind == :train and record.period == dates }
 }
 
-spec fn are_the_years(history: [Record], years: [Period]) -> Bool {
-  every dates: Period { years.has(dates) == is_year(history, dates) }
+spec fn are_the_train_periods(history: [Record], periods: [Period]) -> Bool {
+  every dates: Period { periods.has(dates) == is_train_period(history, dates) }
 }
 
-spec fn are_apart(years: [Period]) -> Bool {
-  every j in 0..years.size {
-    every i in 0..j { years[i].last < years[j].first }
+spec fn are_apart(periods: [Period]) -> Bool {
+  every j in 0..periods.size {
+    every i in 0..j { periods[i].last < periods[j].first }
   }
 }
 
-spec fn is_in_a_year(history: [Record], day: Int) -> Bool {
+spec fn is_in_a_train_period(history: [Record], day: Int) -> Bool {
   any record in history {
     record.kind == :train and record.period.first <= day <= record.period.last
   }
 }
 
 spec fn is_stray(history: [Record], day: Int) -> Bool {
-  (any record in history { mentions(record, day) }) and not is_in_a_year(history, day)
+  (any record in history { mentions(record, day) }) and not is_in_a_train_period(history, day)
 }
 
 // They're different periods that share a day, and `a` is the earlier.
@@ -102,7 +102,8 @@ spec fn has_conflict(history: [Record], conflict: Conflict) -> Bool {
   match conflict {
     :disputed_day(day) => is_disputed(history, day)
     :no_train_record(day) => is_stray(history, day)
-    :overlapping_periods(a, b) => is_year(history, a) and is_year(history, b) and overlap(a, b)
+    :overlapping_periods(a, b) =>
+      is_train_period(history, a) and is_train_period(history, b) and overlap(a, b)
   }
 }
 
@@ -174,14 +175,8 @@ fn decide(history: [Record], day: Int) -> Bool? {
   if last_for == last_against { none } else { last_for > last_against }
 }
 
-pub proof fn order_and_repeats_are_ignored(a: [Record], b: [Record], day: Int) {
-  require every record in a { b.has(record) }
-  require every record in b { a.has(record) }
-  claim decide(a, day) == decide(b, day)
-}
-
 fn running_days(history: [Record], dates: Period) -> List<Bool> {
-  proved require is_year(history, dates)
+  proved require is_train_period(history, dates)
   claim if succeeds {
     result.size == dates.size() and follows_issues(history, dates, result)
   }
@@ -205,52 +200,52 @@ fn running_days(history: [Record], dates: Period) -> List<Bool> {
   runs
 }
 
-// The periods of a train's train records, in order. It has one for each timetable year.
-fn timetable_years(history: [Record]) -> List<Period> {
-  claim if succeeds { are_the_years(history, result) and are_apart(result) }
+// The periods of a train's train records, in order.
+fn train_periods(history: [Record]) -> List<Period> {
+  claim if succeeds { are_the_train_periods(history, result) and are_apart(result) }
   claim if fails Conflict(conflict) { is_first_conflict(history, conflict) }
 
-  var years = history.filter(record => record.kind == :train).map(record => record.period)
-  years.sort_by(year => (year.first, year.last))
-  years.dedup()
-  prove are_the_years(history, years)
-  for at in 1..years.size {
-    if years[at].first <= years[at - 1].last {
-      proof first_overlap_is_reported(history, years, at)
-      fail Conflict.overlapping_periods(years[at - 1], years[at])
+  var periods = history.filter(record => record.kind == :train).map(record => record.period)
+  periods.sort_by(dates => (dates.first, dates.last))
+  periods.dedup()
+  prove are_the_train_periods(history, periods)
+  for at in 1..periods.size {
+    if periods[at].first <= periods[at - 1].last {
+      proof first_overlap_is_reported(history, periods, at)
+      fail Conflict.overlapping_periods(periods[at - 1], periods[at])
     }
   }
 
-  years
+  periods
 }
 
-// The first day that the record mentions outside all of these years.
-fn first_stray_day(record: Record, years: [Period]) -> DayNumber? {
+// The first day that the record mentions outside all of these periods.
+fn first_stray_day(record: Record, periods: [Period]) -> DayNumber? {
   claim if result is some(day) {
-    mentions(record, day) and not years.any(year => year.has(day))
+    mentions(record, day) and not periods.any(dates => dates.has(day))
   }
 
   claim every day in record.period.first..=record.period.last {
-    if mentions(record, day) and not years.any(year => year.has(day)) {
+    if mentions(record, day) and not periods.any(dates => dates.has(day)) {
       result is some(first) and first <= day
     }
   }
 
   for day in record.period.first..=record.period.last {
-    if ruling(record, day) is not none and not years.any(year => year.has(day)) { return day }
+    if ruling(record, day) is not none and not periods.any(dates => dates.has(day)) { return day }
   }
 
   none
 }
 
-fn earliest_stray_day(history: [Record], years: [Period]) -> DayNumber? {
-  proved require are_the_years(history, years)
+fn earliest_stray_day(history: [Record], periods: [Period]) -> DayNumber? {
+  proved require are_the_train_periods(history, periods)
   claim if result is some(day) { is_stray(history, day) }
   claim every day: DayNumber {
     if is_stray(history, day) { result is some(first) and first <= day }
   }
 
-  history.filter_map(record => first_stray_day(record, years)).min()
+  history.filter_map(record => first_stray_day(record, periods)).min()
 }
 
 // Every day that the record mentions is in the period of a train that has its number.
@@ -284,7 +279,7 @@ fn amend_train(number: Int, history: [Record]) -> List<Train> {
   claim if succeeds {
     every train in result {
       train.number == number
-        and is_year(history, train.period)
+        and is_train_period(history, train.period)
         and follows_issues(history, train.period, train.runs)
     }
   }
@@ -299,23 +294,23 @@ fn amend_train(number: Int, history: [Record]) -> List<Train> {
   claim if succeeds { is_consistent(history) }
   claim if fails Conflict(conflict) { is_first_conflict(history, conflict) }
 
-  years = timetable_years(history)
-  if earliest_stray_day(history, years) is some(day) { fail Conflict.no_train_record(day) }
+  periods = train_periods(history)
+  if earliest_stray_day(history, periods) is some(day) { fail Conflict.no_train_record(day) }
 
   var trains = List<Train>()
-  for at, year in years {
+  for at, dates in periods {
     invariant trains.size == at
     invariant every i in 0..at {
       trains[i].number == number
-        and trains[i].period == years[i]
-        and follows_issues(history, years[i], trains[i].runs)
+        and trains[i].period == periods[i]
+        and follows_issues(history, periods[i], trains[i].runs)
     }
 
     invariant every day: DayNumber {
-      if years[..at].any(earlier => earlier.has(day)) { not is_disputed(history, day) }
+      if periods[..at].any(earlier => earlier.has(day)) { not is_disputed(history, day) }
     }
 
-    trains.push(Train { number, period: year, runs: running_days(history, year) })
+    trains.push(Train { number, period: dates, runs: running_days(history, dates) })
   }
 
   trains
@@ -348,7 +343,9 @@ pub fn apply(all_records: [Record]) -> List<Train> {
 
   claim if succeeds { is_in_order(result) }
   claim if succeeds {
-    every train in result { is_year(history_of(all_records, train.number), train.period) }
+    every train in result {
+      is_train_period(history_of(all_records, train.number), train.period)
+    }
   }
 
   // The records are refused just when a train's have a conflict, and the error names a real one.

@@ -1,17 +1,17 @@
 // Lemmas for the claims in amendments.stet.
 part of amendments
 
-proof fn first_overlap_is_reported(history: [Record], years: [Period], at: Int) {
-  require are_the_years(history, years), 1 <= at < years.size
-  require every j in 0..years.size {
+proof fn first_overlap_is_reported(history: [Record], periods: [Period], at: Int) {
+  require are_the_train_periods(history, periods), 1 <= at < periods.size
+  require every j in 0..periods.size {
     every i in 0..j {
-      years[i].first < years[j].first
-        or (years[i].first == years[j].first and years[i].last < years[j].last)
+      periods[i].first < periods[j].first
+        or (periods[i].first == periods[j].first and periods[i].last < periods[j].last)
     }
   }
 
-  require are_apart(years[..at]), years[at].first <= years[at - 1].last
-  claim is_first_conflict(history, :overlapping_periods(years[at - 1], years[at]))
+  require are_apart(periods[..at]), periods[at].first <= periods[at - 1].last
+  claim is_first_conflict(history, :overlapping_periods(periods[at - 1], periods[at]))
 }
 
 proof fn a_conflict_is_inconsistent(history: [Record], conflict: Conflict) {
@@ -54,7 +54,7 @@ spec fn is_right_list(all_records: [Record], trains: [Train]) -> Bool {
   is_in_order(trains)
     and (every record in all_records { is_listed(record, trains) })
     and every train in trains {
-      is_year(history_of(all_records, train.number), train.period)
+      is_train_period(history_of(all_records, train.number), train.period)
         and follows_issues(history_of(all_records, train.number), train.period, train.runs)
     }
 }
