@@ -123,6 +123,8 @@ pub fn combine(lines: [Located<SeasonLine>]) -> Seasons {
   }
 
   if lines.first_where(line => not seasons.has_name(line.item.name)) is some(line) {
+    // A line without "except" gives its own season days. Saying so spares the prover a long search.
+    prove line.item.is_except and not gives_days_to(lines, line.item.name)
     fail UnknownSeason { name: line.item.name, place: line.place }
   }
 
