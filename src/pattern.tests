@@ -4,7 +4,7 @@ import ./listing { day_string }
 
 // The days that a pattern matches in two weeks from a Monday. The second Thursday and Sunday are
 // holidays.
-fn fortnight(name: Str) -> Text {
+fn matched_days(name: Str) -> Text {
   weeks =
     Calendar(dates("2025-04-28", "2025-05-11"), Set.of([day("2025-05-08"), day("2025-05-11")]))
   named = parse(name) else return "unknown"
@@ -12,7 +12,7 @@ fn fortnight(name: Str) -> Text {
   "{digits[..7]} {digits[7..]}"
 }
 
-test fortnight {
+test matched_days {
   "daily"                  => "1111111 1111111"
   "weekdays"               => "1111100 1111100"
   "weekends"               => "0000011 0000011"

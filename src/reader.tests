@@ -59,7 +59,7 @@ test "a note about holidays is refused if the period has none" {
     == "\"{name}\" needs --holidays, with the holidays from 2025-05-05 to 2025-05-11"
 }
 
-fn with_seasons(note: Str) -> Text {
+fn in_seasonal_fortnight(note: Str) -> Text {
   seasons = [
     season("summer", "2025-05-12", "111"),
     season("works", "2025-04-28", "00111100000110"),
@@ -71,7 +71,7 @@ fn with_seasons(note: Str) -> Text {
   days_or_problem(note, Calendar(dates("2025-04-28", "2025-05-11"), holidays, seasons))
 }
 
-test with_seasons {
+test in_seasonal_fortnight {
   "daily in works"                                       => "00111100000110"
   "daily outside works"                                  => "11000011111001"
   "workdays in works"                                    => "00101000000100"
@@ -86,15 +86,15 @@ test with_seasons {
 
 test "a season that has no day in the period is refused by name" {
   name = each("summer", "winter", "work", "holidays", "works in exceptional")
-  expect with_seasons("daily in {name} until May 2")
+  expect in_seasonal_fortnight("daily in {name} until May 2")
     == "\"{name}\" needs --seasons, with its days from 2025-04-28 to 2025-05-11"
 }
 
 test "a season has to follow a pattern, and only one may" {
-  expect with_seasons("May 1 in works") == `"May 1 in works" isn't a date`
-  expect with_seasons("daily until May 2 in works") == `"May 2 in works" isn't a date`
-  expect with_seasons("never in works") == `"never" isn't a pattern of days`
-  expect with_seasons("daily in works outside exceptional")
+  expect in_seasonal_fortnight("May 1 in works") == `"May 1 in works" isn't a date`
+  expect in_seasonal_fortnight("daily until May 2 in works") == `"May 2 in works" isn't a date`
+  expect in_seasonal_fortnight("never in works") == `"never" isn't a pattern of days`
+  expect in_seasonal_fortnight("daily in works outside exceptional")
     == `"daily in works" isn't a pattern of days`
 }
 

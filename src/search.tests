@@ -88,13 +88,13 @@ fn expect_model_agrees(year: Calendar, runs: [Bool]) {
 
 const no_service = Pattern { weekdays: 0 }
 
-// Up to three seasons, each with a weekly pattern of its own, and then some days changed.
+// Up to three stretches, each with a weekly pattern of its own, and then some days changed.
 fn random_runs(year: Calendar, edit rng: random.Rng, changes: Int) -> List<Bool> {
   var runs = List.filled(year.size(), false)
-  for season in 0..rng.between(1, 3) {
+  for stretch in 0..rng.between(1, 3) {
     word = rng.choice(["daily", "weekdays", "workdays", "weekends", "Fridays", "", ""]) else ""
     weekly = pattern.parse(word) else (rng.choice(all_patterns(true)) else no_service)
-    first = if season == 0 and rng.chance(0.5) { 0 } else { rng.below(runs.size) }
+    first = if stretch == 0 and rng.chance(0.5) { 0 } else { rng.below(runs.size) }
     last = if rng.chance(0.5) { runs.size - 1 } else { rng.between(first, runs.size - 1) }
     for at in first..=last { runs[at] = weekly.matches(year.days[at]) }
   }
@@ -111,12 +111,18 @@ test "the note is the model's, for every day string of one week" {
   }
 }
 
+// Its number of holidays is one of `holiday_counts`, though some may fall on the same day.
+fn random_weeks(edit rng: random.Rng, size: Int, holiday_counts: [Int] = [0, 0, 3]) -> Calendar {
+  first = day(rng.choice(["2024-12-15", "2025-04-14", "2025-09-10"]) else "") + rng.below(7)
+  count = rng.choice(holiday_counts) else 0
+  holidays = Set.of(List.filled_by(count, _ => DayNumber(first + rng.below(size))))
+  Calendar(Period { first, last: first + size - 1 }, holidays)
+}
+
 test "the note is the model's, over six weeks" {
   set_time_limit(120s)
   var rng = random.new(each(0..40))
-  first = day(rng.choice(["2024-12-15", "2025-04-14", "2025-09-10"]) else "") + rng.below(7)
-  holidays = Set.of(List.filled_by(rng.below(5), _ => DayNumber(first + rng.below(42))))
-  weeks = Calendar(Period { first, last: first + 41 }, holidays)
+  weeks = random_weeks(edit rng, 42, holiday_counts: [0, 1, 2, 3, 4])
   expect_model_agrees(weeks, random_runs(weeks, edit rng, changes: rng.below(6)))
 }
 
@@ -146,7 +152,7 @@ test "the note is the model's, over a whole year" {
   expect describe(year, runs) == bounded_model_note(model_days(year, runs))
 }
 
-test "the note is the model's, for a year with many seasons, closures and weeks of extra service" {
+test "the note is the model's, for a year with many stretches, closures and weeks of extra service" {
   set_time_limit(120s)
   var rng = random.new(each(0..40))
   year = random_year(edit rng)
@@ -273,13 +279,6 @@ fn seasonal_runs(
 
   for _ in 0..changes { runs[rng.below(runs.size)] = rng.chance(0.5) }
   runs
-}
-
-fn random_weeks(edit rng: random.Rng, size: Int) -> Calendar {
-  first = day(rng.choice(["2024-12-15", "2025-04-14", "2025-09-10"]) else "") + rng.below(7)
-  holidays =
-    Set.of(List.filled_by(rng.choice([0, 0, 3]) else 0, _ => DayNumber(first + rng.below(size))))
-  Calendar(Period { first, last: first + size - 1 }, holidays)
 }
 
 test "the note is the model's, over five weeks with named seasons" {
