@@ -3,12 +3,11 @@
 # each note against the one without seasons, and reads it by other means: plain_reader.py.
 import datetime
 import itertools
-import os
 import random
 import re
-import subprocess
 
 from plain_reader import read_note
+from program import run
 
 rng = random.Random(3)
 dates = [datetime.date(2023, 12, 10) + datetime.timedelta(days) for days in range(371)]
@@ -26,11 +25,6 @@ seasons = {
     name: {date for at, date in enumerate(dates) if any(a <= at <= b for a, b in ranges)}
     for name, ranges in stretches.items()
 }
-
-
-def run(*arguments, stdin):
-    command = [os.environ["PROGRAM"], *arguments]
-    return subprocess.run(command, input=stdin, stdout=subprocess.PIPE, text=True, check=True).stdout
 
 
 def weekly():

@@ -2,20 +2,14 @@
 # Runs a whole network's timetable through the built program: 20,000 trains in a 53-week year, with
 # their amendments shuffled among three files. Some trains run on random days, the slowest case.
 import datetime
-import os
 import random
-import subprocess
 
 from plain_reader import read_note
+from program import run
 
 rng = random.Random(1)
 dates = [datetime.date(2023, 12, 10) + datetime.timedelta(days) for days in range(371)]
 holidays = set(rng.sample(dates, 13))
-
-
-def run(*arguments, stdin=None):
-    command = [os.environ["PROGRAM"], *arguments]
-    return subprocess.run(command, input=stdin, stdout=subprocess.PIPE, text=True, check=True).stdout
 
 
 def record(kind, train, issue, first, digits):

@@ -2,11 +2,10 @@
 # Reads the built program's notes for whole years by other means: plain_reader.py, with Python's
 # calendar. The program's own check shares its calendar and its words with the code that writes them.
 import datetime
-import os
 import random
-import subprocess
 
 from plain_reader import read_note
+from program import run
 
 rng = random.Random(2)
 
@@ -17,11 +16,6 @@ periods = [
     ("2024-02-26", 371), ("2023-02-25", 371), ("2024-01-01", 366), ("2025-06-27", 371),
     ("1969-10-02", 366), ("2099-12-29", 371),
 ]
-
-
-def run(*arguments, stdin):
-    command = [os.environ["PROGRAM"], *arguments]
-    return subprocess.run(command, input=stdin, stdout=subprocess.PIPE, text=True, check=True).stdout
 
 
 def random_days(dates, holidays):
@@ -38,7 +32,7 @@ def random_days(dates, holidays):
     return "".join(days)
 
 
-# Each weekly pattern, so that every name is read, and then trains with seasons and exceptions.
+# Each weekly pattern, so that every name is read, and then trains with stretches and exceptions.
 def trains_for(dates, holidays):
     for bits in range(128):
         for on_holidays in [None, "0", "1"]:
