@@ -1,18 +1,60 @@
 # daynotes
 
-Applies timetable amendments to fixed-width train records, and describes the days on which each
-train runs in a short note. It also reads such notes back into day strings.
+daynotes is a command for railway dispatchers. They receive train records, in which a long string of ones
+and zeros shows the days on which a train runs, and later amendments that cancel or add days. daynotes
+applies the amendments, and describes each train's days in a short note, such as
+`weekdays until June 30, except May 9`. It can also read such notes back into day strings.
 
-    $ stet build -o tmp/daynotes && PATH=$PWD/tmp:$PATH
-    $ cd examples
+## How to run it
+
+Build it from the top of this project, and go to the folder that all the examples below run in:
+
+    stet build -o tmp/daynotes
+    PATH=$PWD/tmp:$PATH
+    cd examples
+
+The file may.txt has two records for train 9512. The first is its train record, issue 1, which has a
+digit for each day from May 5 to 25, and a 1 where the train runs. The second, issue 2, cancels May 9.
+
+    $ cat may.txt
+    T   9512      1 2025-05-05 2025-05-25 111110011111001111100
+    C   9512      2 2025-05-09 2025-05-09 1
+
+The main job is `notes`, which prints each train's note. `expand` turns notes back into day strings.
+
+    $ daynotes notes may.txt
+      9512 2025-05-05 2025-05-25 weekdays, except May 9
+    $ daynotes notes may.txt | daynotes expand
+      9512 2025-05-05 2025-05-25 111100011111001111100
+
+For a whole timetable, name all its files, in any order. If you supply the holidays, notes can refer to
+them, and the list then begins with a header that says which days they are.
+
     $ daynotes notes --holidays holidays.txt amendments.txt trains.txt
-         = 2024-12-15 2025-12-13 holidays: 2024-12-24, 2024-12-25, 2024-12-26, 2025-01-01, …
+         = 2024-12-15 2025-12-13 holidays: 2024-12-24, 2024-12-25, 2024-12-26, 2025-01-01, 2025-04-18, 2025-04-21, 2025-05-01, 2025-05-08, 2025-07-05, 2025-07-06, 2025-09-28, 2025-10-28, 2025-11-17
        671 2024-12-15 2025-12-13 daily, except December 24, 25, 31
       9512 2024-12-15 2025-12-13 weekdays until June 30, except May 9
       9520 2024-12-15 2025-12-13 workdays, except July 1 to August 29, also May 10
      17904 2024-12-15 2025-12-13 weekends and holidays from March 29 to October 28
-    $ echo '  9512 2025-05-05 2025-05-18 weekdays, except May 9' | daynotes expand
-      9512 2025-05-05 2025-05-18 11110001111100
+
+## What's proved, and what's only tested
+
+It's **proved** that, among the records that were read, the highest issue that mentions a day decides
+whether the train runs, whatever their order. It's also proved that no amendment is accepted without a
+train and a day to apply it to, and that no train is printed if any of the input is refused.
+
+Each note is **checked on every call**. `notes` reads it back, and prints nothing unless it gives exactly
+the train's days.
+
+It's **only tested** that a note's words mean those days to a person, and that the note is the shortest
+of those considered. Reading the files, and printing each train with its own note, are only tested too.
+[The full list](#proofs-and-tests-in-full) is near the end of this page.
+
+**Some mistakes in the input can't be noticed, and give wrong days with no warning.** Examples are a file
+of records that's cut between two lines, and a note that's expanded without its header and with other
+holidays. The sections below mark them in bold.
+
+## Commands
 
 | Command | Reads | Prints for each train |
 |-|-|-|
@@ -26,8 +68,7 @@ pipe, as with `| head`, ends it quietly with 141.
 
 ## Input
 
-    T   9512      1 2025-05-05 2025-05-18 11111001111100
-    C   9512      2 2025-05-09 2025-05-09 1
+A record is one line, with its fields in these columns:
 
 | Columns | Field |
 |-|-|
@@ -68,8 +109,8 @@ A season is a named set of days, which a note names if that makes it shorter.
     school breaks: 2024-12-23 to 2025-01-03, 2025-01-31, 2025-02-17 to 2025-02-23
     school breaks: 2025-04-17, 2025-06-28 to 2025-08-31, 2025-10-27 to 2025-10-29
     $ daynotes notes --holidays holidays.txt --seasons seasons.txt school_trains.txt
-         = 2024-12-15 2025-12-13 holidays: 2024-12-24, 2024-12-25, 2024-12-26, 2025-01-01, …
-         = 2024-12-15 2025-12-13 school breaks: 2024-12-23 to 2025-01-03, 2025-01-31, …
+         = 2024-12-15 2025-12-13 holidays: 2024-12-24, 2024-12-25, 2024-12-26, 2025-01-01, 2025-04-18, 2025-04-21, 2025-05-01, 2025-05-08, 2025-07-05, 2025-07-06, 2025-09-28, 2025-10-28, 2025-11-17
+         = 2024-12-15 2025-12-13 school breaks: 2024-12-23 to 2025-01-03, 2025-01-31, 2025-02-17 to 2025-02-23, 2025-04-17, 2025-06-28 to 2025-08-31, 2025-10-27 to 2025-10-29
       9530 2024-12-15 2025-12-13 workdays outside school breaks
       9532 2024-12-15 2025-12-13 workdays outside school breaks until May 30, except May 7
       9534 2024-12-15 2025-12-13 weekends outside school breaks; daily in school breaks
@@ -91,6 +132,8 @@ lines, in any `--seasons` file. Their order doesn't matter, so a later line can'
 Taking out a day that the season doesn't have does nothing. An `except` line is refused for the same
 faults as any other, and also if no line gives its season days. So is `except` anywhere else among
 the dates.
+
+**A season file that's cut off after a date can't be noticed,** and gives the season other days.
 
 ## Lists of notes
 
@@ -163,7 +206,7 @@ order. The notes considered are all those in which:
 So are the pairs `P outside NAME; Q in NAME`, with one season and no spans. In a pair, each clause's
 lists have just the days on its own side that its pattern gets wrong, and form ranges in the same way.
 
-## What's proved, and what isn't
+## Proofs and tests in full
 
 **Proved,** about records and amendments:
 - A line is read as a record just when it has the layout above and, for `C` or `A`, marks a day. The
@@ -228,7 +271,18 @@ is only tested.
 - Reading the lines of holiday files and season files, headers and the words of a note.
 - The limit of 371 days, the text of messages, and which exit code is given.
 
-On four cores, 20,000 trains took from 2 seconds, when most shared their days with others, to about
-25 seconds, when most had spans or exceptions of their own. **With four seasons,** 20,000 trains took
-5 seconds when most shared their days (4 without), and 52 when each had exceptions of its own (25
-without). Every further season in the period adds to that.
+## Speed
+
+These are the times that `notes` took for 20,000 trains, on four cores. Trains that share their days
+share one search. Otherwise the time is in step with the number of trains, and each season in the period
+adds to it.
+
+| The trains | Seconds with no season | Seconds with seasons |
+|-|-|-|
+| Most share their days with others | 2 to 4 | 5, with four seasons |
+| Most have spans or exceptions of their own | about 25 | 52, with four seasons |
+| Each has six odd days | 9 | 122, with 40 short seasons |
+| Each has 12 changes, of 1 to 14 days | 48 | not timed |
+| Each has 24 such changes | 93 | not timed |
+
+With 200 seasons, just 1,000 trains with three odd days each took 14 seconds, against 0.2 with none.

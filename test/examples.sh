@@ -22,6 +22,11 @@ diff days expanded
 days=$(echo '  9512 2025-05-05 2025-05-18 weekdays, except May 9' | "$PROGRAM" expand)
 test "$days" = '  9512 2025-05-05 2025-05-18 11110001111100'
 
+"$PROGRAM" notes "$examples/may.txt" > may
+test "$(cat may)" = '  9512 2025-05-05 2025-05-25 weekdays, except May 9'
+days=$(cat may | "$PROGRAM" expand)
+test "$days" = '  9512 2025-05-05 2025-05-25 111100011111001111100'
+
 {
   head -n 1 expected
   cat <<'END'
